@@ -1,11 +1,24 @@
 import time { Date }
+import ./money { Money }
 
 // Why an entry can't be recorded.
-pub type Refusal = target_in_the_past | target_overlaps(last_day: Date)
+pub type Refusal =
+  | target_in_the_past
+  | target_overlaps(last_day: Date)
+  | id_taken(id: Text)
+  | unknown_order(id: Text)
+  | due_in_the_past
+  | total_too_large
+  | more_than_is_left(left: Money)
 
 pub fn Refusal.message(self) -> Text {
   match self {
     :target_in_the_past => "a target can't be entered after its period has ended"
     :target_overlaps(last_day) => "there are already targets through {last_day}"
+    :id_taken(id) => "the id {id} is already in use"
+    :unknown_order(id) => "there is no order {id} at this point"
+    :due_in_the_past => "an order can't be due before it's placed"
+    :total_too_large => "the right's orders add up to more than can be counted"
+    :more_than_is_left(left) => "the amount is more than the {left} that is left"
   }
 }

@@ -1,0 +1,75 @@
+import ./helpers { date }
+import ./money { Money }
+
+// Has a target of 100 for each of 2025 and 2026.
+fn new_right() -> Right {
+  var right = Right.new(date("2025-01-01"))
+  right.record(:target(Target { through: date("2025-12-31"), amount: 100 }))
+  right.record(:target(Target { through: date("2026-12-31"), amount: 100 }))
+  right
+}
+
+fn Right.on(edit self, day: Str) { @advance_to(date(day)) }
+
+fn Right.order(edit self, id: Str, due: Str, amount: Amount) {
+  @record(:order(NewOrder { id, due: date(due), amount }))
+}
+
+fn Right.ship(edit self, id: Str, order: Str, amount: Amount) {
+  @record(:shipment(NewShipment { id, order, amount }))
+}
+
+fn Right.shipped(self) -> List<Money> { @measures().map(each => each.shipped) }
+fn Right.unsupplied(self) -> List<Money> { @measures().map(each => each.unsupplied) }
+fn Right.shortfalls(self) -> List<Money> { @measures().map(each => each.shortfall()) }
+
+test "a shipment that's on time counts in the period that it's shipped in" {
+  var right = new_right()
+  right.order("A", "2026-01-10", 100)
+  right.on("2025-12-31")
+  right.ship("A1", "A", 30)
+  right.on("2026-01-01")
+  right.ship("A2", "A", 70)
+  expect right.shipped() == [30, 70, 0]
+}
+
+test "an unfilled order lowers the target once its due date has passed" {
+  var right = new_right()
+  right.order("A", "2025-12-31", 100)
+  right.ship("A1", "A", 60)
+  right.on("2025-12-31")
+  expect right.unsupplied() == [0, 0, 0]
+  right.on("2026-01-01")
+  expect right.measures()[0].lowered_target() == 60 and right.shortfalls() == [0, 100, 0]
+}
+
+test "a late shipment replaces its order's relief, and doesn't fill the next target too" {
+  var right = new_right()
+  right.order("A", "2025-12-20", 100)
+  right.on("2026-02-01")
+  right.ship("A1", "A", 75)
+  expect right.shipped() == [75, 0, 0] and right.unsupplied() == [25, 0, 0]
+  expect right.shortfalls() == [0, 100, 0]
+}
+
+test "a purchase made before the next target is agreed counts toward it" {
+  var right = new_right()
+  right.on("2027-01-05")
+  right.order("A", "2027-02-01", 40)
+  right.ship("A1", "A", 40)
+  right.on("2027-03-01")
+  right.record(:target(Target { through: date("2027-12-31"), amount: 150 }))
+  expect right.shortfalls() == [100, 100, 110, 0]
+}
+
+test "orders and shipments that can't be true are refused" {
+  var right = new_right()
+  right.order("A", "2025-01-01", 100)
+  right.ship("A1", "A", 60)
+  expect right.order("A", "2025-02-01", 1) fails :id_taken("A")
+  expect right.order("B", "2024-12-31", 1) fails :due_in_the_past
+  expect right.order("B", "2025-02-01", 92_233_720_368_547_758) fails :total_too_large
+  expect right.ship("A1", "A", 1) fails :id_taken("A1")
+  expect right.ship("B1", "B", 1) fails :unknown_order("B")
+  expect right.ship("A2", "A", 40.01) fails :more_than_is_left(40)
+}
