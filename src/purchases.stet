@@ -6,21 +6,45 @@ import ./measure { Credit }
 import ./money { Amount, Money }
 import ./refusal { Refusal }
 
-pub data Order { due: Date, amount: Amount, shipped: Money = 0 }
+pub data Order {
+  due: Date,
+  amount: Amount,
+  shipped: Money = 0,
+  canceled: Money = 0,  // Withdrawn by the distributor's own choice or fault.
+  short: Money = 0,     // What the exporter has said it can't fill, and hasn't shipped since.
+}
 
 // Returns what the exporter still has to ship.
-pub fn Order.unshipped(self) -> Money { @amount - @shipped }
+pub fn Order.unshipped(self) -> Money { @amount - @canceled - @shipped }
+
+// Returns the part of the order that isn't shipped, canceled or reported short.
+pub fn Order.open(self) -> Money { @unshipped() - @short }
 
 // A late shipment counts on its order's due date. It takes the place of the relief that the order
 // earned there, so the same goods can't lower one period's target and then fill the next one's.
-pub data Shipment { counts_on: Date, amount: Amount }
+pub data Shipment {
+  counts_on: Date,
+  amount: Amount,
+  returned: Money = 0,
+  defective: Money = 0,  // The part of `returned` that was the exporter's fault.
+}
+
+pub type ReturnReason = unwanted | defective
 
 pub type Purchases {
   pub readonly orders: Map<Text, Order> = Map(),
   pub readonly shipments: Map<Text, Shipment> = Map(),
   total_ordered: Money = 0,  // No sum in a measure is larger, so none of them can overflow.
 }
-  claim every _, order in @orders { 0 <= order.shipped <= order.amount }
+  claim every _, order in @orders {
+    order.shipped >= 0
+      and order.canceled >= 0
+      and order.short >= 0
+      and order.shipped + order.canceled + order.short <= order.amount
+  }
+  claim every _, shipment in @shipments {
+    0 <= shipment.defective <= shipment.returned <= shipment.amount
+  }
 
 pub fn Purchases.new() -> Purchases { Purchases {} }
 
@@ -42,13 +66,51 @@ pub fn Purchases.ship(edit self, today: Date, id: Str, order_id: Str, amount: Am
   if amount > order.unshipped() { fail Refusal.more_than_is_left(order.unshipped()) }
 
   order.shipped += amount
+  order.short = min(order.short, order.unshipped())  // Stock that comes in can fill a shortage.
   @shipments[id] = Shipment { counts_on: min(today, order.due), amount }
+}
+
+pub fn Purchases.report_shortage(edit self, order_id: Str, amount: Amount) {
+  claim if fails { identical(self, old self) }
+
+  edit order = @orders.get(order_id) else fail Refusal.unknown_order(order_id)
+  if amount > order.open() { fail Refusal.more_than_is_left(order.open()) }
+
+  order.short += amount
+}
+
+// A cancellation earns no relief. So it's refused for goods that are short or overdue, where a
+// distributor who gave up waiting would be blamed for the exporter's failure.
+pub fn Purchases.cancel(edit self, today: Date, order_id: Str, amount: Amount) {
+  claim if fails { identical(self, old self) }
+
+  edit order = @orders.get(order_id) else fail Refusal.unknown_order(order_id)
+  if order.due < today { fail Refusal.order_is_overdue(order.due) }
+  if amount > order.open() { fail Refusal.more_than_is_left(order.open()) }
+
+  order.canceled += amount
+}
+
+pub fn Purchases.take_back(edit self, shipment_id: Str, amount: Amount, reason: ReturnReason) {
+  claim if fails { identical(self, old self) }
+
+  edit shipment = @shipments.get(shipment_id) else fail Refusal.unknown_shipment(shipment_id)
+  kept = shipment.amount - shipment.returned
+  if amount > kept { fail Refusal.more_than_is_left(kept) }
+
+  shipment.returned += amount
+  if reason is :defective { shipment.defective += amount }
 }
 
 // Returns all that counts toward a target so far. An order counts once its due date has passed.
 pub fn Purchases.credits(self, calendar: Calendar, today: Date) -> List<Credit> {
   shipped = @shipments.values().map(shipment => {
-    Credit { period: calendar.period_on(shipment.counts_on), shipped: shipment.amount }
+    Credit {
+      period: calendar.period_on(shipment.counts_on),
+      shipped: shipment.amount,
+      returned: shipment.returned,
+      unsupplied: shipment.defective,
+    }
   })
 
   unsupplied = @orders.values().filter(order => order.due < today).map(order => {

@@ -7,9 +7,11 @@ pub type Refusal =
   | target_overlaps(last_day: Date)
   | id_taken(id: Text)
   | unknown_order(id: Text)
+  | unknown_shipment(id: Text)
   | due_in_the_past
   | total_too_large
   | more_than_is_left(left: Money)
+  | order_is_overdue(due: Date)
 
 pub fn Refusal.message(self) -> Text {
   match self {
@@ -17,8 +19,11 @@ pub fn Refusal.message(self) -> Text {
     :target_overlaps(last_day) => "there are already targets through {last_day}"
     :id_taken(id) => "the id {id} is already in use"
     :unknown_order(id) => "there is no order {id} at this point"
+    :unknown_shipment(id) => "there is no shipment {id} at this point"
     :due_in_the_past => "an order can't be due before it's placed"
     :total_too_large => "the right's orders add up to more than can be counted"
     :more_than_is_left(left) => "the amount is more than the {left} that is left"
+    :order_is_overdue(due) => "the order was due on {due}, so it counts as unsupplied; "
+      + "if the distributor was at fault, date the cancellation no later than that"
   }
 }

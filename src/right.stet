@@ -3,13 +3,21 @@ import time { Date }
 import ./calendar { Calendar, Target }
 import ./measure { Measure }
 import ./money { Amount }
-import ./purchases { Purchases }
+import ./purchases { Purchases, ReturnReason }
 
-pub type Event = target(Target) | order(NewOrder) | shipment(NewShipment)
+pub type Event =
+  | target(Target)
+  | order(NewOrder)
+  | shipment(NewShipment)
+  | shortage(OrderPart)
+  | cancellation(OrderPart)
+  | goods_return(Return)
 
 // `due` is the last day on which the exporter can ship the order without being late.
 pub data NewOrder { id: Text, due: Date, amount: Amount }
 pub data NewShipment { id: Text, order: Text, amount: Amount }
+pub data OrderPart { order: Text, amount: Amount }
+pub data Return { shipment: Text, amount: Amount, reason: ReturnReason }
 
 pub type Right {
   pub readonly today: Date,
@@ -33,6 +41,9 @@ pub fn Right.record(edit self, event: Event) {
     :target(target) => @calendar.add_target(@today, target)
     :order(order) => @purchases.order(@today, order.id, order.due, order.amount)
     :shipment(shipment) => @purchases.ship(@today, shipment.id, shipment.order, shipment.amount)
+    :shortage(part) => @purchases.report_shortage(part.order, part.amount)
+    :cancellation(part) => @purchases.cancel(@today, part.order, part.amount)
+    :goods_return(goods) => @purchases.take_back(goods.shipment, goods.amount, goods.reason)
   }
 }
 

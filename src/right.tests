@@ -19,6 +19,18 @@ fn Right.ship(edit self, id: Str, order: Str, amount: Amount) {
   @record(:shipment(NewShipment { id, order, amount }))
 }
 
+fn Right.report_shortage(edit self, order: Str, amount: Amount) {
+  @record(:shortage(OrderPart { order, amount }))
+}
+
+fn Right.cancel(edit self, order: Str, amount: Amount) {
+  @record(:cancellation(OrderPart { order, amount }))
+}
+
+fn Right.take_back(edit self, shipment: Str, amount: Amount, reason: ReturnReason) {
+  @record(:goods_return(Return { shipment, amount, reason }))
+}
+
 fn Right.shipped(self) -> List<Money> { @measures().map(each => each.shipped) }
 fn Right.unsupplied(self) -> List<Money> { @measures().map(each => each.unsupplied) }
 fn Right.shortfalls(self) -> List<Money> { @measures().map(each => each.shortfall()) }
@@ -72,4 +84,55 @@ test "orders and shipments that can't be true are refused" {
   expect right.ship("A1", "A", 1) fails :id_taken("A1")
   expect right.ship("B1", "B", 1) fails :unknown_order("B")
   expect right.ship("A2", "A", 40.01) fails :more_than_is_left(40)
+}
+
+test "a shortage lowers the target, and a cancellation doesn't" {
+  var right = new_right()
+  right.order("A", "2025-06-30", 100)
+  right.report_shortage("A", 30)
+  right.cancel("A", 70)
+  right.on("2026-01-01")
+  expect right.measures()[0].lowered_target() == 70 and right.shortfalls()[0] == 70
+}
+
+test "goods that are short or overdue can't be canceled against the distributor" {
+  var right = new_right()
+  right.order("A", "2025-06-30", 100)
+  right.report_shortage("A", 30)
+  right.on("2025-06-30")
+  expect right.cancel("A", 71) fails :more_than_is_left(70)
+  right.cancel("A", 10)
+  right.on("2025-07-01")
+  expect right.cancel("A", 1) fails :order_is_overdue(_)
+}
+
+test "a shortage that's filled later stops lowering the target" {
+  var right = new_right()
+  right.order("A", "2025-06-30", 100)
+  right.report_shortage("A", 40)
+  right.ship("A1", "A", 60)
+  expect right.report_shortage("A", 1) fails :more_than_is_left(0)
+  right.on("2026-03-01")
+  right.ship("A2", "A", 25)
+  expect right.purchases.orders["A"].short == 15
+  expect right.shipped() == [85, 0, 0] and right.unsupplied() == [15, 0, 0]
+}
+
+test "a return comes off its shipment's period, and off the surplus that was carried from it" {
+  var right = new_right()
+  right.order("A", "2025-06-30", 200)
+  right.ship("A1", "A", 200)
+  right.on("2026-05-01")
+  right.take_back("A1", 120, :unwanted)
+  expect right.shortfalls() == [20, 100, 0]
+  expect right.take_back("A1", 81, :unwanted) fails :more_than_is_left(80)
+  expect right.take_back("A", 1, :unwanted) fails :unknown_shipment("A")
+}
+
+test "defective goods count as unsupplied" {
+  var right = new_right()
+  right.order("A", "2025-06-30", 100)
+  right.ship("A1", "A", 100)
+  right.take_back("A1", 45, :defective)
+  expect right.measures()[0].lowered_target() == 55 and right.shortfalls()[0] == 0
 }
