@@ -5,11 +5,30 @@ import ./refusal { Refusal }
 
 pub data Target { through: Date, amount: Quota }
 
+pub type Days = Int where it >= 1, "must be at least 1"
+
+// The chance to make up one period's shortfall. It begins the day after the notice, so that the
+// order of one day's entries doesn't decide where a shipment counts.
+pub data MakeUp { period: Size, noticed: Date, last_day: Date } where noticed < last_day
+
 // Periods are numbered from 0, and each begins the day after the one before it. One more follows
 // the last target, so that a purchase has a period even while the next target is being negotiated.
-pub type Calendar { pub readonly targets: List<Target> = [] }
+pub type Calendar {
+  pub readonly targets: List<Target> = [],
+  pub readonly make_ups: List<MakeUp> = [],
+}
   claim every later in 0..@targets.size {
     every earlier in 0..later { @targets[earlier].through < @targets[later].through }
+  }
+
+  // A notice is for a period that's over.
+  claim every make_up in @make_ups {
+    make_up.period < @targets.size and @targets[make_up.period].through < make_up.noticed
+  }
+
+  // Make-up periods never overlap.
+  claim every later in 0..@make_ups.size {
+    every earlier in 0..later { @make_ups[earlier].last_day < @make_ups[later].noticed }
   }
 
 pub fn Calendar.new() -> Calendar { Calendar {} }
@@ -19,7 +38,7 @@ pub fn Calendar.add_target(edit self, today: Date, target: Target) {
 
   // What has been counted stays in its period.
   claim every day: Date {
-    if day <= today { @period_on(day) == (old self).period_on(day) }
+    if day <= today { @period_for(day) == (old self).period_for(day) }
   }
 
   if target.through < today { fail Refusal.target_in_the_past }
@@ -28,6 +47,30 @@ pub fn Calendar.add_target(edit self, today: Date, target: Target) {
   }
 
   @targets.push(target)
+}
+
+// Starts the make-up period for a notice that's given today.
+pub fn Calendar.add_make_up(edit self, today: Date, period: Size, days: Days) {
+  require period < @targets.size
+  claim if fails { self == old self }
+
+  // What has been counted stays in its period.
+  claim every day: Date {
+    if day <= today { @period_for(day) == (old self).period_for(day) }
+  }
+
+  if today <= @targets[period].through { fail Refusal.period_not_over }
+  if @unfinished_make_up(today) is some(running) {
+    fail Refusal.make_up_is_running(running.last_day)
+  }
+
+  last_day = today.plus_days(days) else fail Refusal.make_up_past_the_calendar
+  @make_ups.push(MakeUp { period, noticed: today, last_day })
+}
+
+pub fn Calendar.unfinished_make_up(self, today: Date) -> MakeUp? {
+  latest = try @make_ups.last()
+  if today <= latest.last_day { latest } else { none }
 }
 
 // Returns each period's target, which is 0 for the one that follows the last target.
@@ -43,4 +86,20 @@ pub fn Calendar.period_on(self, day: Date) -> Size {
   claim every period, target in @targets { (period < result) == (target.through < day) }
 
   @targets.find_where(target => day <= target.through) else @targets.size
+}
+
+// Returns the period that a day's purchases count toward. In a make-up period that's the missed
+// one, even once it has been made up. The excess comes forward again as its surplus.
+pub fn Calendar.period_for(self, day: Date) -> Size {
+  claim result <= @targets.size
+  claim every make_up in @make_ups {
+    if make_up.noticed < day <= make_up.last_day { result == make_up.period }
+  }
+
+  claim result == @period_on(day)
+    or any make_up in @make_ups { make_up.noticed < day <= make_up.last_day }
+
+  make_up =
+    @make_ups.first_where(each => each.noticed < day <= each.last_day) else return @period_on(day)
+  make_up.period
 }

@@ -106,7 +106,7 @@ pub fn Purchases.take_back(edit self, shipment_id: Str, amount: Amount, reason: 
 pub fn Purchases.credits(self, calendar: Calendar, today: Date) -> List<Credit> {
   shipped = @shipments.values().map(shipment => {
     Credit {
-      period: calendar.period_on(shipment.counts_on),
+      period: calendar.period_for(shipment.counts_on),
       shipped: shipment.amount,
       returned: shipment.returned,
       unsupplied: shipment.defective,
@@ -114,7 +114,7 @@ pub fn Purchases.credits(self, calendar: Calendar, today: Date) -> List<Credit> 
   })
 
   unsupplied = @orders.values().filter(order => order.due < today).map(order => {
-    Credit { period: calendar.period_on(order.due), unsupplied: order.unshipped() }
+    Credit { period: calendar.period_for(order.due), unsupplied: order.unshipped() }
   })
 
   shipped + unsupplied

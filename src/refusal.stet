@@ -12,6 +12,12 @@ pub type Refusal =
   | total_too_large
   | more_than_is_left(left: Money)
   | order_is_overdue(due: Date)
+  | not_exclusive
+  | unknown_period(through: Date)
+  | period_not_over
+  | no_shortfall
+  | make_up_is_running(last_day: Date)
+  | make_up_past_the_calendar
 
 pub fn Refusal.message(self) -> Text {
   match self {
@@ -25,5 +31,11 @@ pub fn Refusal.message(self) -> Text {
     :more_than_is_left(left) => "the amount is more than the {left} that is left"
     :order_is_overdue(due) => "the order was due on {due}, so it counts as unsupplied; "
       + "if the distributor was at fault, date the cancellation no later than that"
+    :not_exclusive => "the right is no longer exclusive"
+    :unknown_period(through) => "no target's period ends on {through}"
+    :period_not_over => "a notice can't be given until its period is over"
+    :no_shortfall => "the period has no shortfall to give notice of"
+    :make_up_is_running(last_day) => "another make-up period runs through {last_day}"
+    :make_up_past_the_calendar => "the make-up period would end after the year 9999"
   }
 }

@@ -1,9 +1,10 @@
 // One distributor's exclusive right, and all that has been entered about it.
 import time { Date }
-import ./calendar { Calendar, Target }
+import ./calendar { Calendar, Days, MakeUp, Target }
 import ./measure { Measure }
-import ./money { Amount }
+import ./money { Amount, Money }
 import ./purchases { Purchases, ReturnReason }
+import ./refusal { Refusal }
 
 pub type Event =
   | target(Target)
@@ -12,30 +13,92 @@ pub type Event =
   | shortage(OrderPart)
   | cancellation(OrderPart)
   | goods_return(Return)
+  | notice(Notice)
 
 // `due` is the last day on which the exporter can ship the order without being late.
 pub data NewOrder { id: Text, due: Date, amount: Amount }
 pub data NewShipment { id: Text, order: Text, amount: Amount }
 pub data OrderPart { order: Text, amount: Amount }
 pub data Return { shipment: Text, amount: Amount, reason: ReturnReason }
+pub data Notice { period_through: Date }
+
+// The make-up period that ended a right's exclusivity, and the shortfall that it closed with.
+pub data Lapse { make_up: MakeUp, shortfall: Amount }
+
+pub type Standing =
+  | exclusive
+  | making_up(make_up: MakeUp, still_to_buy: Money)  // The right is still exclusive.
+  | ended(Lapse)
 
 pub type Right {
   pub readonly today: Date,
+  pub readonly make_up_days: Days,
   pub readonly calendar: Calendar = Calendar.new(),
   pub readonly purchases: Purchases = Purchases.new(),
+  pub readonly lapse: Lapse? = none,
+}
+  // Every notice has been given, and allows all the days that were agreed.
+  claim every make_up in @calendar.make_ups {
+    make_up.noticed <= @today and make_up.noticed.plus_days(@make_up_days) == make_up.last_day
+  }
+
+  // A right that isn't exclusive was given a notice, and the make-up period is over.
+  claim if @lapse is some(lapse) {
+    @calendar.make_ups.last() == lapse.make_up and lapse.make_up.last_day < @today
+  }
+
+  // An end is final.
+  claim every method { old @lapse is none or @lapse == old @lapse }
+
+pub fn Right.new(today: Date, make_up_days: Days) -> Right {
+  claim result.is_exclusive()
+
+  Right { today, make_up_days }
 }
 
-pub fn Right.new(today: Date) -> Right { Right { today } }
+pub fn Right.is_exclusive(self) -> Bool { @lapse is none }
 
+// Moves to the start of a day, and closes any make-up period whose last day came before it.
 pub fn Right.advance_to(edit self, day: Date) {
   require @today <= day
+  claim identical(self, Right { ..old self, today: day, lapse: @lapse })
+
+  // Exclusivity ends if a make-up period closes with a shortfall, and not otherwise.
+  claim if @calendar.unfinished_make_up(old @today) is some(make_up) and make_up.last_day < day {
+    @is_exclusive() == ((old self).closing_shortfall(make_up) == 0)
+  } else {
+    @lapse == old @lapse
+  }
+
+  if @calendar.unfinished_make_up(@today) is some(make_up) and make_up.last_day < day {
+    if Amount.of(@closing_shortfall(make_up)) is some(shortfall) {
+      @lapse = Lapse { make_up, shortfall }
+    }
+  }
 
   @today = day
+}
+
+fn Right.closing_shortfall(self, make_up: MakeUp) -> Money {
+  day_after = make_up.last_day.plus_days(1) else panic("a later day has been reached")
+  @measures_on(day_after)[make_up.period].shortfall()
 }
 
 // Records something that happened today, or fails with a Refusal.
 pub fn Right.record(edit self, event: Event) {
   claim if fails { identical(self, old self) }
+
+  // Only time can end exclusivity.
+  claim @lapse == old @lapse
+
+  // Only a notice starts a make-up period, and only for a period that's short.
+  claim if @calendar.make_ups != old @calendar.make_ups {
+    event is :notice(notice)
+      and @calendar.make_ups.last() is some(make_up)
+      and make_up.noticed == @today
+      and @calendar.targets[make_up.period].through == notice.period_through
+      and (old self).measures()[make_up.period].shortfall() > 0
+  }
 
   match event {
     :target(target) => @calendar.add_target(@today, target)
@@ -44,7 +107,25 @@ pub fn Right.record(edit self, event: Event) {
     :shortage(part) => @purchases.report_shortage(part.order, part.amount)
     :cancellation(part) => @purchases.cancel(@today, part.order, part.amount)
     :goods_return(goods) => @purchases.take_back(goods.shipment, goods.amount, goods.reason)
+    :notice(notice) => @give_notice(notice)
   }
+}
+
+fn Right.give_notice(edit self, notice: Notice) {
+  if not @is_exclusive() { fail Refusal.not_exclusive }
+  period = @calendar.targets.find_where(target => target.through == notice.period_through)
+    else fail Refusal.unknown_period(notice.period_through)
+  if @measures()[period].shortfall() == 0 { fail Refusal.no_shortfall }
+
+  @calendar.add_make_up(@today, period, @make_up_days)
+}
+
+pub fn Right.standing(self) -> Standing {
+  claim (result is :ended(_)) == not @is_exclusive()
+
+  if @lapse is some(lapse) { return :ended(lapse) }
+  make_up = @calendar.unfinished_make_up(@today) else return :exclusive
+  :making_up(make_up, @measures()[make_up.period].shortfall())
 }
 
 // Returns a measure for each target, and then one for the time after the last target.
@@ -53,5 +134,10 @@ pub fn Right.measures(self) -> List<Measure> {
   claim result.sum(measured => measured.shipped)
     == @purchases.shipments.values().sum(shipment => shipment.amount)
 
-  measure.measure(@calendar.quotas(), @purchases.credits(@calendar, @today))
+  @measures_on(@today)
+}
+
+// Returns what the measures will be on a day, if nothing else is recorded before then.
+fn Right.measures_on(self, day: Date) -> List<Measure> {
+  measure.measure(@calendar.quotas(), @purchases.credits(@calendar, day))
 }

@@ -1,9 +1,9 @@
 import ./helpers { date }
 import ./money { Money }
 
-// Has a target of 100 for each of 2025 and 2026.
+// Has a target of 100 for each of 2025 and 2026, and 60 days to make up a shortfall.
 fn new_right() -> Right {
-  var right = Right.new(date("2025-01-01"))
+  var right = Right.new(date("2025-01-01"), 60)
   right.record(:target(Target { through: date("2025-12-31"), amount: 100 }))
   right.record(:target(Target { through: date("2026-12-31"), amount: 100 }))
   right
@@ -29,6 +29,25 @@ fn Right.cancel(edit self, order: Str, amount: Amount) {
 
 fn Right.take_back(edit self, shipment: Str, amount: Amount, reason: ReturnReason) {
   @record(:goods_return(Return { shipment, amount, reason }))
+}
+
+fn Right.notify(edit self, period_through: Str) {
+  @record(:notice(Notice { period_through: date(period_through) }))
+}
+
+// Orders and ships today.
+fn Right.buy(edit self, id: Str, amount: Amount) {
+  @order(id, "{@today}", amount)
+  @ship(id, id, amount)
+}
+
+// Is 30 short for 2025, and has from January 11 through March 11 to make it up.
+fn warned_right() -> Right {
+  var right = new_right()
+  right.buy("first", 70)
+  right.on("2026-01-10")
+  right.notify("2025-12-31")
+  right
 }
 
 fn Right.shipped(self) -> List<Money> { @measures().map(each => each.shipped) }
@@ -135,4 +154,77 @@ test "defective goods count as unsupplied" {
   right.ship("A1", "A", 100)
   right.take_back("A1", 45, :defective)
   expect right.measures()[0].lowered_target() == 55 and right.shortfalls()[0] == 0
+}
+
+test "without a notice, no shortfall ends exclusivity" {
+  var right = new_right()
+  right.on("9999-12-31")
+  expect right.standing() == :exclusive
+  expect right.notify("2025-12-31") fails :make_up_past_the_calendar
+}
+
+test "exclusivity lasts through the make-up period's last day, and then ends for good" {
+  var right = warned_right()
+  right.on("2026-03-11")
+  right.buy("A", 29.99)
+  expect right.standing() is :making_up(_, 0.01) and right.is_exclusive()
+  right.on("2026-03-12")
+  expect right.standing() is :ended(lapse) and lapse.shortfall == 0.01
+  right.buy("B", 1000)
+  right.on("2027-01-01")
+  expect not right.is_exclusive()
+  expect right.notify("2025-12-31") fails :not_exclusive
+}
+
+test "a make-up shipment counts toward the missed period, and only its excess comes forward" {
+  var right = warned_right()
+  right.buy("on the day of the notice", 5)
+  right.on("2026-01-11")
+  right.buy("A", 50)
+  right.on("2026-03-12")
+  expect right.standing() == :exclusive
+  expect right.shipped() == [120, 5, 0] and right.shortfalls() == [0, 75, 0]
+}
+
+test "an unfilled make-up order saves the right, if it was due in time" {
+  is_in_time = each(true, false)
+  var right = warned_right()
+  right.order("A", if is_in_time { "2026-03-11" } else { "2026-03-12" }, 30)
+  right.on("2026-06-01")
+  expect right.is_exclusive() == is_in_time
+}
+
+test "make-up goods that are sent back before the close don't count" {
+  var right = warned_right()
+  right.on("2026-02-01")
+  right.buy("A", 30)
+  right.on("2026-03-11")
+  right.take_back("A", 30, :unwanted)
+  right.on("2026-03-12")
+  expect not right.is_exclusive()
+}
+
+test "a shortfall that reopens after the close needs a new notice" {
+  var right = warned_right()
+  right.on("2026-02-01")
+  right.buy("A", 30)
+  right.on("2026-03-12")
+  right.take_back("A", 30, :unwanted)
+  right.on("2026-09-01")
+  expect right.standing() == :exclusive
+  right.notify("2025-12-31")
+  expect right.standing() is :making_up(_, 30)
+}
+
+test "a notice needs a period that's over and short, and no other make-up period" {
+  var right = new_right()
+  right.on("2025-12-31")
+  expect right.notify("2025-12-31") fails :period_not_over
+  right.order("A", "2025-12-31", 100)
+  right.on("2027-01-01")
+  expect right.notify("2025-12-30") fails :unknown_period(_)
+  expect right.notify("2025-12-31") fails :no_shortfall
+  right.notify("2026-12-31")
+  right.on("2027-03-02")
+  expect right.notify("2026-12-31") fails :make_up_is_running(_)
 }
