@@ -94,14 +94,36 @@ fn carry_forward(edit measures: List<Measure>) {
   }
 }
 
-spec fn carried_into(period: Int, measures: [Measure]) -> Money {
+pub spec fn carried_into(period: Int, measures: [Measure]) -> Money {
   before = measures.get(period - 1) else return 0
   max(before.carried_in + before.shipped - before.returned + before.unsupplied - before.target, 0)
 }
 
 pub spec fn is_tally_of(measured: Measure, period: Int, credits: [Credit]) -> Bool {
-  own = credits.filter(credit => credit.period == period)
-  measured.shipped == own.sum(credit => credit.shipped)
-    and measured.returned == own.sum(credit => credit.returned)
-    and measured.unsupplied == own.sum(credit => credit.unsupplied)
+  shipped = credits.sum(credit => if credit.period == period { credit.shipped } else { 0 })
+  unsupplied = credits.sum(credit => if credit.period == period { credit.unsupplied } else { 0 })
+  counted = credits.sum(credit => credit.counted_in(period))
+  measured.shipped == shipped
+    and measured.unsupplied == unsupplied
+    and measured.shipped - measured.returned + measured.unsupplied == counted
+}
+
+pub spec fn Credit.counted_in(self, period: Int) -> Money {
+  if @period == period { @shipped - @returned + @unsupplied } else { 0 }
+}
+
+// Periods with the same totals carry the same surpluses, whatever the totals are made of.
+pub proof fn same_totals_carry_the_same(a: [Measure], b: [Measure], period: Int) {
+  require a.size == b.size, 0 <= period < a.size
+  require every at in 0..a.size {
+    a[at].target == b[at].target
+      and a[at].shipped - a[at].returned + a[at].unsupplied
+        == b[at].shipped - b[at].returned + b[at].unsupplied
+      and a[at].carried_in == carried_into(at, a)
+      and b[at].carried_in == carried_into(at, b)
+  }
+
+  claim a[period].carried_in == b[period].carried_in
+
+  if period > 0 { same_totals_carry_the_same(a, b, period - 1) }
 }

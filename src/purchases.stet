@@ -60,6 +60,14 @@ pub fn Purchases.order(edit self, today: Date, id: Str, due: Date, amount: Amoun
 
 pub fn Purchases.ship(edit self, today: Date, id: Str, order_id: Str, amount: Amount) {
   claim if fails { identical(self, old self) }
+  claim if succeeds {
+    due = (old @orders)[order_id].due
+    every calendar: Calendar, period: Int, day: Date {
+      if due <= today and due < day {
+        @counted(calendar, period, day) == (old self).counted(calendar, period, day)
+      }
+    }
+  }
 
   if @shipments.has(id) { fail Refusal.id_taken(id) }
   edit order = @orders.get(order_id) else fail Refusal.unknown_order(order_id)
@@ -104,6 +112,16 @@ pub fn Purchases.take_back(edit self, shipment_id: Str, amount: Amount, reason: 
 
 // Returns all that counts toward a target so far. An order counts once its due date has passed.
 pub fn Purchases.credits(self, calendar: Calendar, today: Date) -> List<Credit> {
+  claim result.sum(credit => credit.shipped) == @shipments.values().sum(each => each.amount)
+  claim every period: Int {
+    result.sum(credit => if credit.period == period { credit.shipped } else { 0 })
+      == @shipped_toward(calendar, period)
+  }
+
+  claim every period: Int {
+    result.sum(credit => credit.counted_in(period)) == @counted(calendar, period, today)
+  }
+
   shipped = @shipments.values().map(shipment => {
     Credit {
       period: calendar.period_for(shipment.counts_on),
@@ -113,9 +131,43 @@ pub fn Purchases.credits(self, calendar: Calendar, today: Date) -> List<Credit> 
     }
   })
 
-  unsupplied = @orders.values().filter(order => order.due < today).map(order => {
-    Credit { period: calendar.period_for(order.due), unsupplied: order.unshipped() }
+  unsupplied = @orders.values().map(order => {
+    Credit {
+      period: calendar.period_for(order.due),
+      unsupplied: if order.due < today { order.unshipped() } else { 0 },
+    }
   })
 
+  prove every period: Int {
+    shipped.sum(credit => credit.counted_in(period))
+      == @shipments.values().sum(shipment => shipment.counted(calendar, period))
+  }
+
+  prove every period: Int {
+    unsupplied.sum(credit => credit.counted_in(period))
+      == @orders.values().sum(order => order.counted(calendar, period, today))
+  }
+
   shipped + unsupplied
+}
+
+pub spec fn Purchases.shipped_toward(self, calendar: Calendar, period: Int) -> Money {
+  @shipments.values().sum(shipment => {
+    if calendar.period_for(shipment.counts_on) == period { shipment.amount } else { 0 }
+  })
+}
+
+// All that stands to the distributor's credit in a period as of a day, apart from a surplus.
+pub spec fn Purchases.counted(self, calendar: Calendar, period: Int, day: Date) -> Money {
+  @shipments.values().sum(shipment => shipment.counted(calendar, period))
+    + @orders.values().sum(order => order.counted(calendar, period, day))
+}
+
+pub spec fn Shipment.counted(self, calendar: Calendar, period: Int) -> Money {
+  if calendar.period_for(@counts_on) == period { @amount - @returned + @defective } else { 0 }
+}
+
+pub spec fn Order.counted(self, calendar: Calendar, period: Int, day: Date) -> Money {
+  is_owed = @due < day and calendar.period_for(@due) == period
+  if is_owed { @amount - @canceled - @shipped } else { 0 }
 }

@@ -100,6 +100,41 @@ pub fn Right.record(edit self, event: Event) {
       and (old self).measures()[make_up.period].shortfall() > 0
   }
 
+  // A shipment adds to one period: today's, or its due date's if it's late.
+  claim if succeeds and event is :shipment(shipment) {
+    counts_toward = @calendar.period_for(min(@today, @purchases.orders[shipment.order].due))
+    every period: Int {
+      @shipped_toward(period) - (old self).shipped_toward(period)
+        == if period == counts_toward { shipment.amount } else { 0 }
+    }
+  }
+
+  // An order counts in full once it has been due, though nothing is shipped.
+  claim if succeeds and event is :order(order) {
+    every period: Int, day: Date {
+      @counted(period, day) - (old self).counted(period, day)
+        == if order.due < day and period == @calendar.period_for(order.due) {
+          order.amount
+        } else {
+          0
+        }
+    }
+  }
+
+  // Whether the exporter ships on the due date, late, never or with defects makes no difference.
+  claim every period: Int, day: Date {
+    if (old self).is_up_to_exporter(event, day) {
+      @calendar == old @calendar and @counted(period, day) == (old self).counted(period, day)
+    }
+  }
+
+  // The distributor can't be made to cancel what is short or overdue.
+  claim if succeeds and event is :cancellation(part) {
+    order = (old @purchases).orders[part.order]
+    @today <= order.due
+      and part.amount <= order.amount - order.shipped - order.canceled - order.short
+  }
+
   match event {
     :target(target) => @calendar.add_target(@today, target)
     :order(order) => @purchases.order(@today, order.id, order.due, order.amount)
@@ -139,5 +174,47 @@ pub fn Right.measures(self) -> List<Measure> {
 
 // Returns what the measures will be on a day, if nothing else is recorded before then.
 fn Right.measures_on(self, day: Date) -> List<Measure> {
+  claim result.size == @calendar.targets.size + 1
+  claim every period, measured in result {
+    measured.target == if @calendar.targets.get(period) is some(target) { target.amount } else { 0 }
+      and measured.carried_in == measure.carried_into(period, result)
+  }
+
+  claim every period, measured in result {
+    measured.shipped == @shipped_toward(period)
+      and measured.shipped - measured.returned + measured.unsupplied == @counted(period, day)
+  }
+
   measure.measure(@calendar.quotas(), @purchases.credits(@calendar, day))
+}
+
+spec fn Right.shipped_toward(self, period: Int) -> Money {
+  @purchases.shipped_toward(@calendar, period)
+}
+
+spec fn Right.counted(self, period: Int, day: Date) -> Money {
+  @purchases.counted(@calendar, period, day)
+}
+
+// Whether an event only says how well the exporter filled an order. For a shipment, `day` has to
+// be after the due date, since until then the order wouldn't have counted without it.
+spec fn Right.is_up_to_exporter(self, event: Event, day: Date) -> Bool {
+  match event {
+    :shortage(_) => true
+    :goods_return(goods) => goods.reason is :defective
+    :shipment(shipment) => @purchases.orders.get(shipment.order) is some(order)
+      and order.due <= @today
+      and order.due < day
+    :target(_) | :order(_) | :cancellation(_) | :notice(_) => false
+  }
+}
+
+// A shortfall depends on nothing but the targets and what is counted. So an event that leaves
+// those alone, as each of the exporter's failures does, changes no shortfall.
+pub proof fn same_counts_same_shortfall(a: Right, b: Right, period: Size, day: Date) {
+  require a.calendar.targets == b.calendar.targets, period <= a.calendar.targets.size
+  require every at: Int { a.counted(at, day) == b.counted(at, day) }
+  claim a.measures_on(day)[period].shortfall() == b.measures_on(day)[period].shortfall()
+
+  measure.same_totals_carry_the_same(a.measures_on(day), b.measures_on(day), period)
 }
