@@ -3,6 +3,9 @@ import ./money { Money }
 
 // Why an entry can't be recorded.
 pub type Refusal =
+  | unknown_right(id: Text)
+  | already_granted
+  | territory_is_taken(right: Text)
   | target_in_the_past
   | target_overlaps(last_day: Date)
   | id_taken(id: Text)
@@ -21,6 +24,9 @@ pub type Refusal =
 
 pub fn Refusal.message(self) -> Text {
   match self {
+    :unknown_right(id) => "the right {id} hasn't been granted at this point"
+    :already_granted => "a right with this id has already been granted"
+    :territory_is_taken(right) => "the territory is still exclusive under {right}"
     :target_in_the_past => "a target can't be entered after its period has ended"
     :target_overlaps(last_day) => "there are already targets through {last_day}"
     :id_taken(id) => "the id {id} is already in use"

@@ -5,8 +5,10 @@ import ./measure { Measure }
 import ./money { Amount, Money }
 import ./purchases { Purchases, ReturnReason }
 import ./refusal { Refusal }
+import ./territory { Country, Name, Territory }
 
 pub type Event =
+  | grant(Grant)
   | target(Target)
   | order(NewOrder)
   | shipment(NewShipment)
@@ -14,6 +16,8 @@ pub type Event =
   | cancellation(OrderPart)
   | goods_return(Return)
   | notice(Notice)
+
+pub data Grant { distributor: Name, country: Country, product_line: Name, make_up_days: Days }
 
 // `due` is the last day on which the exporter can ship the order without being late.
 pub data NewOrder { id: Text, due: Date, amount: Amount }
@@ -32,14 +36,16 @@ pub type Standing =
 
 pub type Right {
   pub readonly today: Date,
-  pub readonly make_up_days: Days,
+  pub readonly granted_on: Date,
+  pub readonly grant: Grant,
+  pub readonly territory: Territory,
   pub readonly calendar: Calendar = Calendar.new(),
   pub readonly purchases: Purchases = Purchases.new(),
   pub readonly lapse: Lapse? = none,
 }
   // Every notice has been given, and allows all the days that were agreed.
   claim every make_up in @calendar.make_ups {
-    make_up.noticed <= @today and make_up.noticed.plus_days(@make_up_days) == make_up.last_day
+    make_up.noticed <= @today and make_up.noticed.plus_days(@grant.make_up_days) == make_up.last_day
   }
 
   // A right that isn't exclusive was given a notice, and the make-up period is over.
@@ -50,13 +56,17 @@ pub type Right {
   // An end is final.
   claim every method { old @lapse is none or @lapse == old @lapse }
 
-pub fn Right.new(today: Date, make_up_days: Days) -> Right {
+pub fn Right.new(today: Date, grant: Grant) -> Right {
   claim result.is_exclusive()
 
-  Right { today, make_up_days }
+  Right { today, granted_on: today, grant, territory: Territory(grant.country, grant.product_line) }
 }
 
 pub fn Right.is_exclusive(self) -> Bool { @lapse is none }
+
+pub fn Right.blocks(self, territory: Territory) -> Bool {
+  @territory == territory and @is_exclusive()
+}
 
 // Moves to the start of a day, and closes any make-up period whose last day came before it.
 pub fn Right.advance_to(edit self, day: Date) {
@@ -136,6 +146,7 @@ pub fn Right.record(edit self, event: Event) {
   }
 
   match event {
+    :grant(_) => fail Refusal.already_granted
     :target(target) => @calendar.add_target(@today, target)
     :order(order) => @purchases.order(@today, order.id, order.due, order.amount)
     :shipment(shipment) => @purchases.ship(@today, shipment.id, shipment.order, shipment.amount)
@@ -152,7 +163,7 @@ fn Right.give_notice(edit self, notice: Notice) {
     else fail Refusal.unknown_period(notice.period_through)
   if @measures()[period].shortfall() == 0 { fail Refusal.no_shortfall }
 
-  @calendar.add_make_up(@today, period, @make_up_days)
+  @calendar.add_make_up(@today, period, @grant.make_up_days)
 }
 
 pub fn Right.standing(self) -> Standing {
@@ -205,7 +216,7 @@ spec fn Right.is_up_to_exporter(self, event: Event, day: Date) -> Bool {
     :shipment(shipment) => @purchases.orders.get(shipment.order) is some(order)
       and order.due <= @today
       and order.due < day
-    :target(_) | :order(_) | :cancellation(_) | :notice(_) => false
+    :grant(_) | :target(_) | :order(_) | :cancellation(_) | :notice(_) => false
   }
 }
 

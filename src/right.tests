@@ -3,7 +3,14 @@ import ./money { Money }
 
 // Has a target of 100 for each of 2025 and 2026, and 60 days to make up a shortfall.
 fn new_right() -> Right {
-  var right = Right.new(date("2025-01-01"), 60)
+  grant = Grant {
+    distributor: "Hoa Sen",
+    country: "VN",
+    product_line: "skincare",
+    make_up_days: 60,
+  }
+
+  var right = Right.new(date("2025-01-01"), grant)
   right.record(:target(Target { through: date("2025-12-31"), amount: 100 }))
   right.record(:target(Target { through: date("2026-12-31"), amount: 100 }))
   right
