@@ -1,0 +1,208 @@
+// Compares the library with a clerk who keeps running totals, and closes the books every night.
+// The clerk counts in whole numbers and days, and calls nothing of the library's.
+import random
+import time { Date }
+import ./book { Book }
+import ./calendar { Target }
+import ./helpers { date }
+import ./money { Money }
+import ./right { Event, Grant, NewOrder, NewShipment, Notice, OrderPart, Return }
+import ./territory { Territory }
+
+const make_up_days = 4
+
+// Orders, shipments and periods are named by their positions.
+type Step =
+  | target(through: Int, amount: Int)
+  | order(due: Int, amount: Int)
+  | ship(order: Int, amount: Int)
+  | shortage(order: Int, amount: Int)
+  | cancel(order: Int, amount: Int)
+  | take_back(shipment: Int, amount: Int, is_defective: Bool)
+  | notice(period: Int)
+
+data Page { target: Int = 0, shipped: Int = 0, returned: Int = 0, unsupplied: Int = 0 }
+data Owed { due: Int, open: Int, short: Int = 0, relieved: Int? = none }
+data Sent { period: Int, kept: Int }
+data Warning { period: Int, day: Int }
+
+data Clerk {
+  day: Int = 0,
+  period_ends: List<Int> = [],
+  pages: List<Page> = [Page {}],
+  current: Int = 0,
+  orders: List<Owed> = [],
+  shipments: List<Sent> = [],
+  warning: Warning? = none,
+  is_exclusive: Bool = true,
+}
+
+fn Clerk.open_page(self) -> Int {
+  if @warning is some(warning) and @day > warning.day { warning.period } else { @current }
+}
+
+fn Clerk.shortfalls(self) -> List<Int> {
+  var shortfalls = List<Int>(), surplus = 0
+  for page in @pages {
+    missing = (page.target - page.unsupplied) - (surplus + page.shipped - page.returned)
+    shortfalls.push(max(missing, 0))
+    surplus = max(-missing, 0)
+  }
+
+  shortfalls
+}
+
+fn Clerk.close_day(edit self) {
+  period = @open_page()
+  for edit order in @orders {
+    if order.due != @day { continue }
+    order.relieved = period
+    @pages[period].unsupplied += order.open + order.short
+  }
+
+  if @warning is some(warning) and @day == warning.day + make_up_days {
+    if @shortfalls()[warning.period] > 0 { @is_exclusive = false }
+    @warning = none
+  }
+
+  if @period_ends.has(@day) { @current += 1 }
+  @day += 1
+}
+
+// Returns false if the step has to be refused.
+fn Clerk.enter(edit self, step: Step) -> Bool {
+  match step {
+    :target(through, amount) => {
+      if through < @day or @period_ends.any(end => end >= through) { return false }
+      @pages[@period_ends.size].target = amount
+      @pages.push(Page {})
+      @period_ends.push(through)
+    }
+    :order(due, amount) => {
+      if due < @day { return false }
+      @orders.push(Owed { due, open: amount })
+    }
+    :ship(at, amount) => {
+      period = @orders.get(at)?.relieved else @open_page()
+      edit order = @orders.get(at) else return false
+      if amount > order.open + order.short { return false }
+      order.short -= max(amount - order.open, 0)
+      order.open = max(order.open - amount, 0)
+      if order.relieved is not none { @pages[period].unsupplied -= amount }
+      @pages[period].shipped += amount
+      @shipments.push(Sent { period, kept: amount })
+    }
+    :shortage(at, amount) => {
+      edit order = @orders.get(at) else return false
+      if amount > order.open { return false }
+      order.open -= amount
+      order.short += amount
+    }
+    :cancel(at, amount) => {
+      edit order = @orders.get(at) else return false
+      if amount > order.open or order.relieved is not none { return false }
+      order.open -= amount
+    }
+    :take_back(at, amount, is_defective) => {
+      edit sent = @shipments.get(at) else return false
+      if amount > sent.kept { return false }
+      sent.kept -= amount
+      @pages[sent.period].returned += amount
+      if is_defective { @pages[sent.period].unsupplied += amount }
+    }
+    :notice(period) => {
+      if not @is_exclusive or @warning is not none or period >= @current { return false }
+      if @shortfalls()[period] == 0 { return false }
+      @warning = Warning { period, day: @day }
+    }
+  }
+
+  true
+}
+
+fn on_day(day: Int) -> Date {
+  date("2027-12-20").plus_days(day) else panic("a run is short")
+}
+
+fn Clerk.event_for(self, step: Step) -> Event {
+  match step {
+    :target(through, amount) => :target(Target { through: on_day(through), amount: Money(amount) })
+    :order(due, amount) =>
+      :order(NewOrder { id: "{@orders.size}", due: on_day(due), amount: Money(amount) })
+    :ship(at, amount) =>
+      :shipment(NewShipment { id: "{@shipments.size}", order: "{at}", amount: Money(amount) })
+    :shortage(at, amount) => :shortage(OrderPart { order: "{at}", amount: Money(amount) })
+    :cancel(at, amount) => :cancellation(OrderPart { order: "{at}", amount: Money(amount) })
+    :take_back(at, amount, is_defective) => :goods_return(Return {
+      shipment: "{at}",
+      amount: Money(amount),
+      reason: if is_defective { :defective } else { :unwanted },
+    })
+    :notice(period) => :notice(Notice { period_through: on_day(@period_ends.get(period) else -1) })
+  }
+}
+
+// Mostly names recent things, so that steps overlap, and now and then one that doesn't exist.
+fn Clerk.draw_step(self, edit rng: random.Rng) -> Step {
+  order = max(@orders.size - rng.below(5), 0)
+  amount = 1 + rng.below(3)
+  match rng.below(12) {
+    0 => :target(@day - 1 + rng.below(9), rng.below(30))
+    1..=3 => :order(@day - 1 + rng.below(7), amount * 2)
+    4..=6 => :ship(order, amount)
+    7 => :shortage(order, amount)
+    8 => :cancel(order, amount)
+    9 => :take_back(rng.below(@shipments.size + 1), amount, rng.below(2) == 0)
+    else => :notice(max(@period_ends.size - rng.below(4), 0))
+  }
+}
+
+fn expect_agreement(book: Book, clerk: Clerk) {
+  right = book.rights["R"]
+  measures = right.measures()
+  expect measures.map(each => (Money(each.target), each.shipped, each.returned, each.unsupplied))
+    == clerk.pages.map(page => {
+      (Money(page.target), Money(page.shipped), Money(page.returned), Money(page.unsupplied))
+    })
+
+  expect measures.map(each => each.shortfall()) == clerk.shortfalls().map(each => Money(each))
+  expect right.is_exclusive() == clerk.is_exclusive
+  expect (right.standing() is :making_up(_, _)) == (clerk.warning is not none)
+  expect (book.appointment(Territory("VN", "skincare")) is :blocked(_)) == clerk.is_exclusive
+}
+
+// Returns the book that the run ends with.
+fn run_both(seed: u64) -> Book {
+  var rng = random.new(seed), clerk = Clerk {}, book = Book.new(on_day(0))
+  grant = Grant { distributor: "Hoa Sen", country: "VN", product_line: "skincare", make_up_days }
+  book.record("R", :grant(grant))
+  for _ in 0..150 {
+    if rng.below(5) == 0 {
+      // The book skips the days between, which the clerk closes one at a time.
+      for _ in 0..=rng.below(3) { clerk.close_day() }
+      book.advance_to(on_day(clerk.day))
+    } else {
+      step = clerk.draw_step(edit rng)
+      var is_recorded = true
+      book.record("R", clerk.event_for(step)) catch _ { is_recorded = false }
+      expect is_recorded == clerk.enter(step)
+    }
+
+    expect_agreement(book, clerk)
+  }
+
+  book
+}
+
+test "the book agrees with the clerk after every step" (seed: u64) { _ = run_both(seed) }
+
+test "the runs include both make-up periods that save a right and ones that end it" {
+  var saved = 0, ended = 0
+  for seed in 0..200 {
+    book = run_both(u64(seed))
+    if book.rights["R"].calendar.make_ups.size > 1 { saved += 1 }
+    if not book.rights["R"].is_exclusive() { ended += 1 }
+  }
+
+  expect saved >= 20 and ended >= 20
+}
