@@ -1,4 +1,5 @@
 // One distributor's exclusive right, and all that has been entered about it.
+import json { Json }
 import time { Date }
 import ./calendar { Calendar, Days, MakeUp, Target }
 import ./measure { Measure }
@@ -16,6 +17,11 @@ pub type Event =
   | cancellation(OrderPart)
   | goods_return(Return)
   | notice(Notice)
+
+pub Event is Json {
+  tag = :member("type")
+  goods_return as "return"
+}
 
 pub data Grant { distributor: Name, country: Country, product_line: Name, make_up_days: Days }
 
