@@ -1,0 +1,105 @@
+// Words a Book's answers for the sales team.
+import printf
+import unicode { Align }
+import ./book { Book }
+import ./calendar { MakeUp }
+import ./measure { Measure }
+import ./money { Money }
+import ./right { Right }
+
+// Returns each right's standing, the measure of its periods, and its unfilled orders.
+pub fn rights(book: Book) -> Text {
+  if book.rights.is_empty() { return "No rights had been granted by {book.today}.\n" }
+
+  sections = book.rights.map((id, right) => {
+    summary(id, right) + period_table(right) + unfilled_orders(right)
+  })
+
+  sections.join("\n")
+}
+
+fn summary(id: Str, right: Right) -> Text {
+  grant = right.grant
+  title = line("{id}: {grant.distributor}, {grant.product_line} in {grant.country}")
+  title + match right.standing() {
+    :exclusive => "Exclusive.\n"
+    :making_up(make_up, still_to_buy) =>
+      "Exclusive, with {figure(still_to_buy)} left to make up by {make_up.last_day}.\n"
+        + notice_line(right, make_up)
+    :ended(lapse) => "Not exclusive. The make-up period closed on {lapse.make_up.last_day}, "
+      + "{figure(lapse.shortfall)} short.\n"
+      + notice_line(right, lapse.make_up)
+  }
+}
+
+fn notice_line(right: Right, make_up: MakeUp) -> Text {
+  through = right.calendar.targets[make_up.period].through
+  "Notice was given on {make_up.noticed} for the period through {through}.\n"
+}
+
+const period_headings: List<Text> = [
+  "Through", "State", "Target", "Unsupplied", "Lowered to", "Carried in", "Shipped", "Returned",
+  "Shortfall", "Surplus",
+]
+
+fn period_table(right: Right) -> Text {
+  var rows: List<List<Text>> = [period_headings]
+  current = right.calendar.period_on(right.today)
+  for period, measured in right.measures() {
+    through = right.calendar.targets.get(period)?.through
+    state = if period < current { "over" } else if period == current { "open" } else { "ahead" }
+    if through is some(last_day) {
+      rows.push(period_row("{last_day}", state, measured))
+    } else if period == current {
+      rows.push(period_row("no target", state, measured))
+    }
+  }
+
+  format_figures(rows)
+}
+
+fn period_row(through: Str, state: Str, measured: Measure) -> List<Text> {
+  figures: List<Money> = [
+    measured.target,
+    measured.unsupplied,
+    measured.lowered_target(),
+    measured.carried_in,
+    measured.shipped,
+    measured.returned,
+    measured.shortfall(),
+    measured.surplus(),
+  ]
+  labels: List<Text> = [through, state]
+  labels + figures.map(figure)
+}
+
+// An overdue order with no shortage lowers a target too, so the sales team has to be able to see
+// it.
+fn unfilled_orders(right: Right) -> Text {
+  var rows: List<List<Text>> = [["Unfilled order", "Due", "Reported short", "Overdue", "Awaited"]]
+  for id, order in right.purchases.orders {
+    if order.unshipped() == 0 { continue }
+    overdue: Money = if order.due < right.today { order.open() } else { 0 }
+    rows.push([
+      id,
+      "{order.due}",
+      figure(order.short),
+      figure(overdue),
+      figure(order.open() - overdue),
+    ])
+  }
+
+  if rows.size == 1 { "" } else { format_figures(rows) }
+}
+
+// Returns a blank line and an indented table, which has two columns of labels and then figures.
+fn format_figures(rows: [List<Text>]) -> Text {
+  alignments =
+    List.filled_by(rows[0].size, column => if column < 2 { Align.left } else { Align.right })
+  "\n" + unicode.format_table(rows, alignments).lines().map(row => "  {row}\n").join("")
+}
+
+fn figure(money: Money) -> Text { money.text().with_commas() }
+
+// Names come from the journal, and mustn't be able to add a line or drive the terminal.
+fn line(text: Str) -> Text { printf.replace_control_chars(text) + "\n" }
