@@ -6,10 +6,14 @@ import time { Date }
 import ./book { Book }
 import ./journal
 import ./report
+import ./territory { Country, Name, Territory }
 
 // Says which distributors have kept their exclusive rights, from a journal of entries.
 type Command =
-  | report(journal: cli.File, date: Date)  // show each right's standing and periods on a date
+  // show each right's standing and periods on a date
+  | report(journal: cli.File, date: Date)
+  // say whether a second distributor may be appointed, and exit with 1 if not
+  | may_appoint(journal: cli.File, date: Date, country: Country, product_line: Name)
 
 Command is cli.Cli
 
@@ -21,6 +25,12 @@ fn run(command: Command) -> u8 {
     :report(file, date) => {
       io.write_stdout(report.rights(load(file, date)))
       0
+    }
+    :may_appoint(file, date, country, product_line) => {
+      loaded = load(file, date)
+      answer = loaded.appointment(Territory(country, product_line))
+      io.write_stdout(report.appointment(loaded, answer))
+      if answer is :blocked(_) { 1 } else { 0 }
     }
   }
 }

@@ -53,3 +53,28 @@ test "a bad journal or command line exits with 2, and gives no answer" with scen
     expect run_command("report journal 2026-02-30").exit_code == 2
   })
 }
+
+test "may-appoint says no through the make-up period's last day, and then yes" with scenarios {
+  with_example(() => {
+    title = "TH-SUN: Siam Glow, suncare in TH\n"
+    notice = "Notice was given on 2026-01-05 for the period through 2025-12-31.\n"
+    expect run_command("may-appoint journal 2026-02-04 TH Sun-Care") == CommandResult {
+      exit_code: 1,
+      stdout: "No second distributor may be appointed.\n{title}"
+        + "Exclusive, with 30,000.00 left to make up by 2026-02-04.\n{notice}",
+    }
+
+    expect run_command("may-appoint journal 2026-02-05 TH suncare") == CommandResult {
+      stdout: "A second distributor may be appointed.\n{title}"
+        + "Not exclusive. The make-up period closed on 2026-02-04, 30,000.00 short.\n{notice}",
+    }
+  })
+}
+
+test "may-appoint warns about a territory that it doesn't know" with scenarios {
+  with_example(() => {
+    expect run_command("may-appoint journal 2026-02-05 VN skncare").stdout
+      .contains("check their spelling")
+    expect run_command("may-appoint journal 2026-02-05 Vietnam skincare").exit_code == 2
+  })
+}

@@ -1,7 +1,7 @@
 // Words a Book's answers for the sales team.
 import printf
 import unicode { Align }
-import ./book { Book }
+import ./book { Appointment, Book }
 import ./calendar { MakeUp }
 import ./measure { Measure }
 import ./money { Money }
@@ -16,6 +16,16 @@ pub fn rights(book: Book) -> Text {
   })
 
   sections.join("\n")
+}
+
+// Returns the answer, with the right that decides it.
+pub fn appointment(book: Book, answer: Appointment) -> Text {
+  match answer {
+    :blocked(id) => "No second distributor may be appointed.\n" + summary(id, book.rights[id])
+    :allowed(id) => "A second distributor may be appointed.\n" + summary(id, book.rights[id])
+    :never_granted => "A distributor may be appointed. No right had been granted for that country "
+      + "and product line by {book.today}, so check their spelling.\n"
+  }
 }
 
 fn summary(id: Str, right: Right) -> Text {
