@@ -85,7 +85,7 @@ pub fn Calendar.period_on(self, day: Date) -> Size {
   claim result <= @targets.size
   claim every period, target in @targets { (period < result) == (target.through < day) }
 
-  @targets.find_where(target => day <= target.through) else @targets.size
+  @targets.partition_point(target => target.through < day)
 }
 
 // Returns the period that a day's purchases count toward. In a make-up period that's the missed
@@ -99,7 +99,6 @@ pub fn Calendar.period_for(self, day: Date) -> Size {
   claim result == @period_on(day)
     or any make_up in @make_ups { make_up.noticed < day <= make_up.last_day }
 
-  make_up =
-    @make_ups.first_where(each => each.noticed < day <= each.last_day) else return @period_on(day)
-  make_up.period
+  next = @make_ups.get(@make_ups.partition_point(make_up => make_up.last_day < day))
+  if next is some(make_up) and make_up.noticed < day { make_up.period } else { @period_on(day) }
 }

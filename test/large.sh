@@ -1,0 +1,34 @@
+#!/bin/sh
+# Runs both commands on far more than an exporter would enter: 20 years of monthly targets for 201
+# rights, each missed, given notice of and made up. One right has 200 orders a month.
+set -e
+
+awk 'function entry(day, rest) {
+  printf "{\"date\":\"%s\",\"right\":\"R%d\",\"type\":%s}\n", day, right, rest
+}
+function buy(day, id) {
+  entry(day, "\"order\",\"id\":\"" id "\",\"due\":\"" day "\",\"amount\":1000")
+  entry(day, "\"shipment\",\"id\":\"" id "\",\"order\":\"" id "\",\"amount\":1000")
+}
+function month(m) { return sprintf("%d-%02d", 2000 + int(m / 12), m % 12 + 1) }
+BEGIN {
+  for (right = 0; right <= 200; right++) {
+    orders = right == 0 ? 200 : 2
+    entry("2000-01-01", "\"grant\",\"distributor\":\"D\",\"country\":\"VN\",\"product_line\":\"L" right "\",\"make_up_days\":10")
+    for (m = 0; m < 240; m++) {
+      through = "\"" month(m) "-28\""
+      entry("2000-01-01", "\"target\",\"through\":" through ",\"amount\":" orders * 1000)
+      for (n = 1; n < orders; n++) buy(month(m) "-20", m "-" n)
+      entry(month(m + 1) "-01", "\"notice\",\"period_through\":" through)
+      # The last shortfall of R0 is never made up.
+      if (right > 0 || m < 239) buy(month(m + 1) "-11", m "-0")
+    }
+  }
+}' > journal
+
+"$PROGRAM" report journal 2020-02-01 > out
+[ "$(grep -c '^Exclusive\.$' out)" = 200 ]
+[ "$(grep -c '^Not exclusive' out)" = 1 ]
+
+"$PROGRAM" may-appoint journal 2020-02-01 VN L0 > out
+grep -q 'closed on 2020-01-11, 1,000.00 short' out
