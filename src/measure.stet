@@ -19,7 +19,13 @@ pub fn Measure.lowered_target(self) -> Money { max(@target - @unsupplied, 0) }
 // target would then lose the surplus that it would have had if the exporter had supplied it.
 fn Measure.balance(self) -> Money { @carried_in + @shipped - @returned + @unsupplied - @target }
 
-pub fn Measure.surplus(self) -> Money { max(@balance(), 0) }
+pub fn Measure.surplus(self) -> Money {
+  // No period is both over and short, and between them the two account for everything.
+  claim result >= 0 and (result == 0 or @shortfall() == 0)
+  claim result - @shortfall() == @carried_in + @shipped - @returned + @unsupplied - @target
+
+  max(@balance(), 0)
+}
 
 pub fn Measure.shortfall(self) -> Money {
   // A period is short by just what its purchases leave of the lowered target.

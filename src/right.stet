@@ -42,7 +42,6 @@ pub type Standing =
 
 pub type Right {
   pub readonly today: Date,
-  pub readonly granted_on: Date,
   pub readonly grant: Grant,
   pub readonly territory: Territory,
   pub readonly calendar: Calendar = Calendar.new(),
@@ -65,7 +64,7 @@ pub type Right {
 pub fn Right.new(today: Date, grant: Grant) -> Right {
   claim result.is_exclusive()
 
-  Right { today, granted_on: today, grant, territory: Territory(grant.country, grant.product_line) }
+  Right { today, grant, territory: Territory(grant.country, grant.product_line) }
 }
 
 pub fn Right.is_exclusive(self) -> Bool { @lapse is none }
@@ -81,9 +80,18 @@ pub fn Right.advance_to(edit self, day: Date) {
 
   // Exclusivity ends if a make-up period closes with a shortfall, and not otherwise.
   claim if @calendar.unfinished_make_up(old @today) is some(make_up) and make_up.last_day < day {
-    @is_exclusive() == ((old self).closing_shortfall(make_up) == 0)
+    if make_up.last_day.plus_days(1) is some(day_after) {
+      @is_exclusive() == ((old self).measures_on(day_after)[make_up.period].shortfall() == 0)
+    }
   } else {
     @lapse == old @lapse
+  }
+
+  // Nobody loses a right over a period in which they bought, or were owed, the whole target.
+  claim if @lapse != old @lapse and @lapse is some(lapse) {
+    missed = lapse.make_up.period
+    lapse.make_up.last_day.plus_days(1) is some(day_after)
+      and (old self).counted(missed, day_after) < @calendar.targets[missed].amount
   }
 
   if @calendar.unfinished_make_up(@today) is some(make_up) and make_up.last_day < day {
