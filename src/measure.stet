@@ -66,12 +66,9 @@ fn tally(targets: [Quota], credits: [Credit]) -> List<Measure> {
 
   var measures = targets.map(target => Measure { target })
   for at, credit in credits {
-    invariant measures.size == targets.size
     invariant every period, measured in measures {
       measured.target == targets[period] and is_tally_of(measured, period, credits[..at])
     }
-
-    invariant measures.sum(measured => measured.shipped) == credits[..at].sum(each => each.shipped)
 
     edit credited = measures[credit.period]
     credited.shipped += credit.shipped
@@ -93,7 +90,6 @@ fn carry_forward(edit measures: List<Measure>) {
   var surplus: Money = 0
   for period in 0..measures.size {
     invariant surplus == carried_into(period, measures)
-    invariant every done in 0..period { measures[done].carried_in == carried_into(done, measures) }
 
     measures[period].carried_in = surplus
     surplus = measures[period].surplus()

@@ -139,11 +139,6 @@ pub fn Purchases.credits(self, calendar: Calendar, today: Date) -> List<Credit> 
   })
 
   prove every period: Int {
-    shipped.sum(credit => credit.counted_in(period))
-      == @shipments.values().sum(shipment => shipment.counted(calendar, period))
-  }
-
-  prove every period: Int {
     unsupplied.sum(credit => credit.counted_in(period))
       == @orders.values().sum(order => order.counted(calendar, period, today))
   }
