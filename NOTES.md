@@ -23,3 +23,25 @@ SPEC.md is a short brief, so these were decided here. Check them against the rea
 4. My surplus is neither lost nor counted twice.
 5. Nobody else is appointed in my country and product line while my right is exclusive.
 6. An entry that's refused changes nothing.
+
+## Other rules
+- An answer for a date includes that date's entries. A due date or a make-up period's last day has
+  passed only on the day after.
+- An answer for a future date supposes that nothing more is entered. A right that's granted after
+  the date doesn't block an appointment on it, so date a grant on the day that it's signed.
+- Amounts have at most two decimal places, in one currency for each right. A target may be 0.
+- Ids are compared exactly. Those of orders and of shipments only have to differ within one right.
+- Product lines are the same if they differ only in case, spaces, hyphens or underscores. Otherwise
+  they never overlap. For a territory that was never granted, `may-appoint` says yes, with a warning.
+- The first period begins with the grant, and each later one the day after the one before. Targets
+  are entered in that order, each dated no later than its period's last day.
+- Exclusivity doesn't expire with the last target. Later purchases count toward the next one.
+- A shortage lowers the target when its order is past due, and not before. It can still be shipped.
+- A cancellation can't be dated after its order's due date.
+- Defective goods don't reopen their order, so a free replacement isn't entered as a shipment.
+- A right has one make-up period at a time, and it runs to its last day even if it's made up early.
+- The excess from a make-up period goes to the period after the missed one, even if that's over too.
+- A return during a make-up period can raise the shortfall above what it was at the notice. One that
+  reopens a shortfall after the close ends nothing without a new notice.
+- If a backdated entry removes the shortfall that a notice was for, the journal is refused at the
+  notice's line until that line is removed.
