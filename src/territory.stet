@@ -17,13 +17,32 @@ pub Territory is Equal
 pub fn Territory.new(country: Country, product_line: Name) -> Territory {
   var product_line_key = ""
   for char in unicode.name_key(product_line).chars {
-    if not char.is_space() and char is not '-' | '_' { product_line_key.push_char(char) }
+    if not is_separator(char) { product_line_key.push_char(char) }
   }
 
   Territory { country, product_line_key }
+}
+
+// A name that's pasted from a contract may have a typeset hyphen, or one that can't be seen.
+fn is_separator(char: Char) -> Bool {
+  char.is_space()
+    or unicode.category(char) is :dash_punctuation | :connector_punctuation
+    or unicode.is_default_ignorable(char)
 }
 
 expect Territory("VN", " Skin  Care") == Territory("VN", "skin-care")
 expect Territory("VN", "기초 화장품") == Territory("VN", "기초화장품")
 expect Territory("VN", "skincare") != Territory("TH", "skincare")
 expect Territory("VN", "skincare") != Territory("VN", "suncare")
+
+test "every kind of space, hyphen and underscore is ignored in a product line" {
+  spaces = " \t\u{a0}\u{200b}\u{3000}"
+  hyphens = "-\u{ad}\u{2010}\u{2011}\u{2013}\u{ff0d}"
+  for separator in (spaces + hyphens + "_\u{ff3f}").chars {
+    expect Territory("VN", "skin{separator}care") == Territory("VN", "skincare")
+  }
+}
+
+test "other marks tell product lines apart" {
+  expect Territory("VN", "SPF 50{each("+", "%", ".", "0")}") != Territory("VN", "SPF 50")
+}
