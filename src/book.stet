@@ -21,11 +21,40 @@ pub type Book { pub readonly today: Date, pub readonly rights: Map<Text, Right> 
     }
   }
 
-pub fn Book.new(today: Date) -> Book { Book { today } }
+  // No right is ever dropped or replaced, and an end is final.
+  claim every method {
+    every id, was in old @rights {
+      @rights.get(id) is some(now)
+        and now.grant == was.grant
+        and now.territory == was.territory
+        and (was.lapse is none or now.lapse == was.lapse)
+    }
+  }
+
+pub fn Book.new(today: Date) -> Book {
+  claim result.today == today and result.rights.is_empty()
+
+  Book { today }
+}
 
 // Moves to the start of a day, and closes the make-up periods that are over by then.
 pub fn Book.advance_to(edit self, day: Date) {
   require @today <= day
+  claim @today == day and @rights.keys() == (old @rights).keys()
+
+  // Every right keeps its entries, and is exclusive just if it would be on its own.
+  claim every id, was in old @rights { identical(@rights[id], was.advanced_to(day)) }
+  claim every id, was in old @rights { @rights[id].has_the_entries_of(was) }
+
+  // A right only ends with a make-up period that has just closed, for a target that wasn't met.
+  claim every id, was in old @rights {
+    if @rights[id].lapse != was.lapse {
+      @rights[id].lapse is some(lapse)
+        and was.calendar.make_ups.last() == lapse.make_up
+        and old @today <= lapse.make_up.last_day < day
+        and was.misses_target_at_close(lapse.make_up)
+    }
+  }
 
   for _, edit right in @rights { right.advance_to(day) }
   @today = day
@@ -43,6 +72,19 @@ pub fn Book.record(edit self, id: Str, event: Event) {
       and now.territory == was.territory
       and (each == id or identical(now, was))
   }
+
+  // An accepted entry reaches its right, and only a grant adds one.
+  claim if succeeds {
+    if (old @rights).get(id) is some(was) {
+      @rights.keys() == (old @rights).keys() and identical(@rights[id], was.with_entry(event))
+    } else {
+      event is :grant(grant)
+        and @rights.size == (old @rights).size + 1
+        and identical(@rights[id], Right.new(@today, grant))
+    }
+  }
+
+  claim @today == old @today
 
   if edit @rights.get(id) is some(right) { return right.record(event) }
   :grant(grant) = event else fail Refusal.unknown_right(id)

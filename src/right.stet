@@ -62,7 +62,10 @@ pub type Right {
   claim every method { old @lapse is none or @lapse == old @lapse }
 
 pub fn Right.new(today: Date, grant: Grant) -> Right {
-  claim result.is_exclusive()
+  claim result.is_exclusive() and result.today == today and result.grant == grant
+  claim result.territory == Territory(grant.country, grant.product_line)
+  claim result.calendar.targets.is_empty() and result.calendar.make_ups.is_empty()
+  claim result.purchases.orders.is_empty() and result.purchases.shipments.is_empty()
 
   Right { today, grant, territory: Territory(grant.country, grant.product_line) }
 }
@@ -89,9 +92,7 @@ pub fn Right.advance_to(edit self, day: Date) {
 
   // Nobody loses a right over a period in which they bought, or were owed, the whole target.
   claim if @lapse != old @lapse and @lapse is some(lapse) {
-    missed = lapse.make_up.period
-    lapse.make_up.last_day.plus_days(1) is some(day_after)
-      and (old self).counted(missed, day_after) < @calendar.targets[missed].amount
+    (old self).misses_target_at_close(lapse.make_up)
   }
 
   if @calendar.unfinished_make_up(@today) is some(make_up) and make_up.last_day < day {
@@ -211,6 +212,30 @@ fn Right.measures_on(self, day: Date) -> List<Measure> {
   }
 
   measure.measure(@calendar.quotas(), @purchases.credits(@calendar, day))
+}
+
+// A claim can't call a method that edits, so the book's claims call these two.
+pub fn Right.advanced_to(take self, day: Date) -> Right {
+  var right = self
+  right.advance_to(day)
+  right
+}
+
+pub fn Right.with_entry(take self, event: Event) -> Right {
+  var right = self
+  right.record(event)
+  right
+}
+
+pub spec fn Right.has_the_entries_of(self, other: Right) -> Bool {
+  @grant == other.grant and @calendar == other.calendar and identical(@purchases, other.purchases)
+}
+
+// Whether less than the missed period's target is bought or owed when a make-up period closes.
+pub spec fn Right.misses_target_at_close(self, make_up: MakeUp) -> Bool {
+  make_up.last_day.plus_days(1) is some(day_after)
+    and @calendar.targets.get(make_up.period) is some(target)
+    and @counted(make_up.period, day_after) < target.amount
 }
 
 spec fn Right.shipped_toward(self, period: Int) -> Money {
