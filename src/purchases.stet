@@ -69,6 +69,23 @@ pub fn Purchases.ship(edit self, today: Date, id: Str, order_id: Str, amount: Am
     }
   }
 
+  claim if succeeds {
+    order = (old @orders)[order_id]
+    every calendar: Calendar, period: Int, day: Date {
+      (old self).unsupplied_in(calendar, period, day) - @unsupplied_in(calendar, period, day)
+        == order.relief_for(amount, calendar, period, day)
+    }
+  }
+
+  claim if succeeds {
+    order = (old @orders)[order_id]
+    every calendar: Calendar, period: Int, day: Date {
+      gained: Money = if period == calendar.period_for(min(today, order.due)) { amount } else { 0 }
+      @counted(calendar, period, day) - (old self).counted(calendar, period, day)
+        == gained - order.relief_for(amount, calendar, period, day)
+    }
+  }
+
   if @shipments.has(id) { fail Refusal.id_taken(id) }
   edit order = @orders.get(order_id) else fail Refusal.unknown_order(order_id)
   if amount > order.unshipped() { fail Refusal.more_than_is_left(order.unshipped()) }
@@ -119,6 +136,11 @@ pub fn Purchases.credits(self, calendar: Calendar, today: Date) -> List<Credit> 
   }
 
   claim every period: Int {
+    result.sum(credit => if credit.period == period { credit.unsupplied } else { 0 })
+      == @unsupplied_in(calendar, period, today)
+  }
+
+  claim every period: Int {
     result.sum(credit => credit.counted_in(period)) == @counted(calendar, period, today)
   }
 
@@ -143,6 +165,11 @@ pub fn Purchases.credits(self, calendar: Calendar, today: Date) -> List<Credit> 
       == @orders.values().sum(order => order.counted(calendar, period, today))
   }
 
+  prove every period: Int {
+    unsupplied.sum(credit => if credit.period == period { credit.unsupplied } else { 0 })
+      == @orders.values().sum(order => order.counted(calendar, period, today))
+  }
+
   shipped + unsupplied
 }
 
@@ -150,6 +177,13 @@ pub spec fn Purchases.shipped_toward(self, calendar: Calendar, period: Int) -> M
   @shipments.values().sum(shipment => {
     if calendar.period_for(shipment.counts_on) == period { shipment.amount } else { 0 }
   })
+}
+
+// What lowers a period's target as of a day: defective goods, and what's left of overdue orders.
+pub spec fn Purchases.unsupplied_in(self, calendar: Calendar, period: Int, day: Date) -> Money {
+  @shipments.values().sum(shipment => {
+    if calendar.period_for(shipment.counts_on) == period { shipment.defective } else { 0 }
+  }) + @orders.values().sum(order => order.counted(calendar, period, day))
 }
 
 // All that stands to the distributor's credit in a period as of a day, apart from a surplus.
@@ -160,6 +194,17 @@ pub spec fn Purchases.counted(self, calendar: Calendar, period: Int, day: Date) 
 
 pub spec fn Shipment.counted(self, calendar: Calendar, period: Int) -> Money {
   if calendar.period_for(@counts_on) == period { @amount - @returned + @defective } else { 0 }
+}
+
+// How much a part of an order lowers a period's target as of a day, if it's never shipped.
+pub spec fn Order.relief_for(
+  self,
+  part: Money,
+  calendar: Calendar,
+  period: Int,
+  day: Date,
+) -> Money {
+  if @due < day and period == calendar.period_for(@due) { part } else { 0 }
 }
 
 pub spec fn Order.counted(self, calendar: Calendar, period: Int, day: Date) -> Money {

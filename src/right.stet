@@ -134,6 +134,18 @@ pub fn Right.record(edit self, event: Event) {
     }
   }
 
+  // However early it is, the same goods don't also lower the target of the period they were due in.
+  claim if succeeds and event is :shipment(shipment) {
+    order = (old @purchases).orders[shipment.order]
+    counts_toward = @calendar.period_for(min(@today, order.due))
+    every period: Int, day: Date {
+      gained: Money = if period == counts_toward { shipment.amount } else { 0 }
+      relief = order.relief_for(shipment.amount, @calendar, period, day)
+      @unsupplied_in(period, day) == (old self).unsupplied_in(period, day) - relief
+        and @counted(period, day) == (old self).counted(period, day) + gained - relief
+    }
+  }
+
   // An order counts in full once it has been due, though nothing is shipped.
   claim if succeeds and event is :order(order) {
     every period: Int, day: Date {
@@ -195,6 +207,14 @@ pub fn Right.measures(self) -> List<Measure> {
   claim result.sum(measured => measured.shipped)
     == @purchases.shipments.values().sum(shipment => shipment.amount)
 
+  // These are the figures that the claims on `record` are about.
+  claim every period, measured in result {
+    measured.shipped == @shipped_toward(period)
+      and measured.unsupplied == @unsupplied_in(period, @today)
+      and measured.shipped - measured.returned + measured.unsupplied == @counted(period, @today)
+      and measured.carried_in == measure.carried_into(period, result)
+  }
+
   @measures_on(@today)
 }
 
@@ -210,6 +230,8 @@ fn Right.measures_on(self, day: Date) -> List<Measure> {
     measured.shipped == @shipped_toward(period)
       and measured.shipped - measured.returned + measured.unsupplied == @counted(period, day)
   }
+
+  claim every period, measured in result { measured.unsupplied == @unsupplied_in(period, day) }
 
   measure.measure(@calendar.quotas(), @purchases.credits(@calendar, day))
 }
@@ -240,6 +262,10 @@ pub spec fn Right.misses_target_at_close(self, make_up: MakeUp) -> Bool {
 
 spec fn Right.shipped_toward(self, period: Int) -> Money {
   @purchases.shipped_toward(@calendar, period)
+}
+
+spec fn Right.unsupplied_in(self, period: Int, day: Date) -> Money {
+  @purchases.unsupplied_in(@calendar, period, day)
 }
 
 spec fn Right.counted(self, period: Int, day: Date) -> Money {

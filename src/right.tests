@@ -71,6 +71,16 @@ test "a shipment that's on time counts in the period that it's shipped in" {
   expect right.shipped() == [30, 70, 0]
 }
 
+test "goods that are shipped early don't also lower the target of the period they were due in" {
+  var right = new_right()
+  right.order("A", "2026-01-10", 100)
+  right.on("2025-12-31")
+  right.ship("A1", "A", 70)
+  right.on("2026-01-11")
+  expect right.shipped() == [70, 0, 0] and right.unsupplied() == [0, 30, 0]
+  expect right.shortfalls() == [30, 70, 0]
+}
+
 test "an unfilled order lowers the target once its due date has passed" {
   var right = new_right()
   right.order("A", "2025-12-31", 100)
