@@ -109,6 +109,16 @@ pub fn Purchases.report_shortage(edit self, order_id: Str, amount: Amount) {
 pub fn Purchases.cancel(edit self, today: Date, order_id: Str, amount: Amount) {
   claim if fails { identical(self, old self) }
 
+  claim if succeeds {
+    was = (old @orders)[order_id]
+    every calendar: Calendar, period: Int, day: Date {
+      lost = was.relief_for(amount, calendar, period, day)
+      @unsupplied_in(calendar, period, day)
+          == (old self).unsupplied_in(calendar, period, day) - lost
+        and @counted(calendar, period, day) == (old self).counted(calendar, period, day) - lost
+    }
+  }
+
   edit order = @orders.get(order_id) else fail Refusal.unknown_order(order_id)
   if order.due < today { fail Refusal.order_is_overdue(order.due) }
   if amount > order.open() { fail Refusal.more_than_is_left(order.open()) }

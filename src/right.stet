@@ -172,6 +172,28 @@ pub fn Right.record(edit self, event: Event) {
       and part.amount <= order.amount - order.shipped - order.canceled - order.short
   }
 
+  // A cancellation costs just the relief that its goods would have earned where they were due.
+  claim if succeeds and event is :cancellation(part) {
+    order = (old @purchases).orders[part.order]
+    every period: Int, day: Date {
+      relief = order.relief_for(part.amount, @calendar, period, day)
+      @unsupplied_in(period, day) == (old self).unsupplied_in(period, day) - relief
+        and @counted(period, day) == (old self).counted(period, day) - relief
+    }
+  }
+
+  // A return changes only its shipment's period. Unwanted goods cost the distributor their amount,
+  // and defective ones lower the target by as much.
+  claim if succeeds and event is :goods_return(goods) {
+    counted_toward = @calendar.period_for((old @purchases).shipments[goods.shipment].counts_on)
+    every period: Int, day: Date {
+      amount: Money = if period == counted_toward { goods.amount } else { 0 }
+      relief: Money = if goods.reason is :defective { amount } else { 0 }
+      @unsupplied_in(period, day) == (old self).unsupplied_in(period, day) + relief
+        and @counted(period, day) == (old self).counted(period, day) - amount + relief
+    }
+  }
+
   match event {
     :grant(_) => fail Refusal.already_granted
     :target(target) => @calendar.add_target(@today, target)

@@ -131,6 +131,24 @@ test "a shortage lowers the target, and a cancellation doesn't" {
   expect right.measures()[0].lowered_target() == 70 and right.shortfalls()[0] == 70
 }
 
+test "a cancellation costs the period that its order was due in, and not the one it's made in" {
+  var right = new_right()
+  right.order("A", "2026-06-30", 100)
+  right.cancel("A", 40)
+  right.on("2026-07-01")
+  expect right.unsupplied() == [0, 60, 0] and right.shortfalls() == [100, 40, 0]
+}
+
+test "a return of late goods comes off the period that they were due in" {
+  var right = new_right()
+  right.order("A", "2025-12-20", 100)
+  right.on("2026-02-01")
+  right.ship("A1", "A", 100)
+  right.take_back("A1", 30, :unwanted)
+  expect right.measures().map(each => each.returned) == [30, 0, 0]
+  expect right.shortfalls() == [30, 100, 0]
+}
+
 test "goods that are short or overdue can't be canceled against the distributor" {
   var right = new_right()
   right.order("A", "2025-06-30", 100)
