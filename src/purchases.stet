@@ -46,6 +46,23 @@ pub type Purchases {
     0 <= shipment.defective <= shipment.returned <= shipment.amount
   }
 
+  // Every shipment is taken off an order.
+  claim @shipments.values().sum(each => each.amount) == @orders.values().sum(each => each.shipped)
+
+  // No order or shipment is dropped, or changes its date or its amount.
+  claim every method {
+    every id, was in old @orders {
+      @orders.get(id) is some(now) and now.due == was.due and now.amount == was.amount
+    }
+  }
+  claim every method {
+    every id, was in old @shipments {
+      @shipments.get(id) is some(now)
+        and now.counts_on == was.counts_on
+        and now.amount == was.amount
+    }
+  }
+
 pub fn Purchases.new() -> Purchases { Purchases {} }
 
 pub fn Purchases.order(edit self, today: Date, id: Str, due: Date, amount: Amount) {
@@ -128,6 +145,17 @@ pub fn Purchases.cancel(edit self, today: Date, order_id: Str, amount: Amount) {
 
 pub fn Purchases.take_back(edit self, shipment_id: Str, amount: Amount, reason: ReturnReason) {
   claim if fails { identical(self, old self) }
+  claim if succeeds {
+    counts_on = (old @shipments)[shipment_id].counts_on
+    every calendar: Calendar, period: Int, day: Date {
+      lost: Money = if period == calendar.period_for(counts_on) { amount } else { 0 }
+      relief: Money = if reason is :defective { lost } else { 0 }
+      @unsupplied_in(calendar, period, day)
+          == (old self).unsupplied_in(calendar, period, day) + relief
+        and @counted(calendar, period, day)
+          == (old self).counted(calendar, period, day) - lost + relief
+    }
+  }
 
   edit shipment = @shipments.get(shipment_id) else fail Refusal.unknown_shipment(shipment_id)
   kept = shipment.amount - shipment.returned
@@ -220,4 +248,17 @@ pub spec fn Order.relief_for(
 pub spec fn Order.counted(self, calendar: Calendar, period: Int, day: Date) -> Money {
   is_owed = @due < day and calendar.period_for(@due) == period
   if is_owed { @amount - @canceled - @shipped } else { 0 }
+}
+
+// Two calendars that agree about the past give the same totals.
+pub proof fn same_past_same_totals(purchases: Purchases, a: Calendar, b: Calendar, today: Date) {
+  require every _, shipment in purchases.shipments { shipment.counts_on <= today }
+  require every day: Date {
+    if day <= today { a.period_for(day) == b.period_for(day) }
+  }
+
+  claim every period: Int {
+    purchases.shipped_toward(a, period) == purchases.shipped_toward(b, period)
+      and purchases.counted(a, period, today) == purchases.counted(b, period, today)
+  }
 }

@@ -4,7 +4,7 @@ import time { Date }
 import ./calendar { Calendar, Days, MakeUp, Target }
 import ./measure { Measure }
 import ./money { Amount, Money }
-import ./purchases { Purchases, ReturnReason }
+import ./purchases { Order, Purchases, ReturnReason, Shipment }
 import ./refusal { Refusal }
 import ./territory { Country, Name, Territory }
 
@@ -57,6 +57,8 @@ pub type Right {
   claim if @lapse is some(lapse) {
     @calendar.make_ups.last() == lapse.make_up and lapse.make_up.last_day < @today
   }
+
+  claim every _, shipment in @purchases.shipments { shipment.counts_on <= @today }
 
   // An end is final.
   claim every method { old @lapse is none or @lapse == old @lapse }
@@ -115,6 +117,31 @@ pub fn Right.record(edit self, event: Event) {
 
   // Only time can end exclusivity.
   claim @lapse == old @lapse
+
+  // An entry changes either the calendar or the purchases, and nothing else.
+  claim if event is :target(_) | :notice(_) {
+    identical(self, Right { ..old self, calendar: @calendar })
+  } else {
+    identical(self, Right { ..old self, purchases: @purchases })
+  }
+
+  // An accepted entry is kept as it was made.
+  claim if succeeds { @has_kept(event, old self) }
+
+  // Whatever has been counted stays in its period.
+  claim every day: Date {
+    if day <= @today { @calendar.period_for(day) == (old @calendar).period_for(day) }
+  }
+
+  claim if event is not :shipment(_) {
+    every period: Int { @shipped_toward(period) == (old self).shipped_toward(period) }
+  }
+
+  claim if event is :target(_) | :notice(_) {
+    every period: Int {
+      @counted(period, @today) == (old self).counted(period, @today)
+    }
+  }
 
   // Only a notice starts a make-up period, and only for a period that's short.
   claim if @calendar.make_ups != old @calendar.make_ups {
@@ -204,9 +231,15 @@ pub fn Right.record(edit self, event: Event) {
     :goods_return(goods) => @purchases.take_back(goods.shipment, goods.amount, goods.reason)
     :notice(notice) => @give_notice(notice)
   }
+
+  proof purchases.same_past_same_totals(@purchases, @calendar, old @calendar, @today)
 }
 
 fn Right.give_notice(edit self, notice: Notice) {
+  claim every day: Date {
+    if day <= @today { @calendar.period_for(day) == (old @calendar).period_for(day) }
+  }
+
   if not @is_exclusive() { fail Refusal.not_exclusive }
   period = @calendar.targets.find_where(target => target.through == notice.period_through)
     else fail Refusal.unknown_period(notice.period_through)
@@ -292,6 +325,31 @@ spec fn Right.unsupplied_in(self, period: Int, day: Date) -> Money {
 
 spec fn Right.counted(self, period: Int, day: Date) -> Money {
   @purchases.counted(@calendar, period, day)
+}
+
+// Whether an event that's new since `was` stands in this right's records.
+spec fn Right.has_kept(self, event: Event, was: Right) -> Bool {
+  orders = @purchases.orders
+  match event {
+    :grant(_) => false
+    :target(target) => @calendar.targets == was.calendar.targets + [target]
+    :notice(_) => @calendar.targets == was.calendar.targets
+      and @calendar.make_ups.last() is some(make_up)
+      and @calendar.make_ups == was.calendar.make_ups + [make_up]
+    :order(order) => orders.get(order.id) == Order { due: order.due, amount: order.amount }
+    :shipment(shipment) => orders.get(shipment.order) is some(order)
+      and @purchases.shipments.get(shipment.id)
+        == Shipment { counts_on: min(@today, order.due), amount: shipment.amount }
+    :shortage(part) => orders.get(part.order) is some(now)
+      and was.purchases.orders.get(part.order) is some(before)
+      and now.short == before.short + part.amount
+    :cancellation(part) => orders.get(part.order) is some(now)
+      and was.purchases.orders.get(part.order) is some(before)
+      and now.canceled == before.canceled + part.amount
+    :goods_return(goods) => @purchases.shipments.get(goods.shipment) is some(now)
+      and was.purchases.shipments.get(goods.shipment) is some(before)
+      and now.returned == before.returned + goods.amount
+  }
 }
 
 // Whether an event only says how well the exporter filled an order. For a shipment, `day` has to

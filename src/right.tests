@@ -221,6 +221,18 @@ test "a make-up shipment counts toward the missed period, and only its excess co
   expect right.shipped() == [120, 5, 0] and right.shortfalls() == [0, 75, 0]
 }
 
+test "a notice doesn't move what was shipped or overdue before it" {
+  var right = new_right()
+  right.on("2026-01-05")
+  right.order("A", "2026-01-09", 50)
+  right.ship("A1", "A", 20)
+  right.on("2026-01-10")
+  right.notify("2025-12-31")
+  right.on("2026-02-01")
+  right.ship("A2", "A", 5)
+  expect right.shipped() == [0, 25, 0] and right.unsupplied() == [0, 25, 0]
+}
+
 test "an unfilled make-up order saves the right, if it was due in time" {
   is_in_time = each(true, false)
   var right = warned_right()
