@@ -98,6 +98,17 @@ pub fn Book.appointment(self, territory: Territory) -> Appointment {
   claim (result is :blocked(_))
     == any _, right in @rights { right.territory == territory and right.lapse is none }
 
+  claim (result is :never_granted) == every _, right in @rights { right.territory != territory }
+
+  // The right that's named holds the territory, or was the last to hold it.
+  claim if result is :blocked(id) {
+    @rights.get(id) is some(right) and right.territory == territory and right.lapse is none
+  }
+
+  claim if result is :allowed(id) {
+    @rights.entry_list().last_where(entry => entry.value.territory == territory)?.key == id
+  }
+
   var answer = Appointment.never_granted
   for id, right in @rights {
     if right.blocks(territory) { return :blocked(id) }

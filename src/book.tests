@@ -29,6 +29,18 @@ test "a second distributor has to wait until the make-up period has closed" {
   expect book.appointment(Territory("VN", "skincare")) == :blocked("second")
 }
 
+test "a territory that's lost twice is answered for by its latest right" {
+  var book = warned_book()
+  book.advance_to(date("2026-03-12"))
+  book.record("second", grant("VN", "skincare"))
+  book.record("other", grant("TH", "skincare"))
+  book.record("second", :target(Target { through: date("2026-12-31"), amount: 100 }))
+  book.advance_to(date("2027-01-10"))
+  book.record("second", :notice(Notice { period_through: date("2026-12-31") }))
+  book.advance_to(date("2027-06-01"))
+  expect book.appointment(Territory("VN", "skincare")) == :allowed("second")
+}
+
 test "each country and product line stands on its own" {
   var book = warned_book()
   expect book.appointment(Territory("VN", "makeup")) == :never_granted

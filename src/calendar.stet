@@ -69,6 +69,9 @@ pub fn Calendar.add_make_up(edit self, today: Date, period: Size, days: Days) {
 }
 
 pub fn Calendar.unfinished_make_up(self, today: Date) -> MakeUp? {
+  claim (result is not none) == any make_up in @make_ups { today <= make_up.last_day }
+  claim result is none or result == @make_ups.last()
+
   latest = try @make_ups.last()
   if today <= latest.last_day { latest } else { none }
 }

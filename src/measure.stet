@@ -129,3 +129,18 @@ pub proof fn same_totals_carry_the_same(a: [Measure], b: [Measure], period: Int)
 
   if period > 0 { same_totals_carry_the_same(a, b, period - 1) }
 }
+
+pub proof fn larger_totals_carry_more(less: [Measure], more: [Measure], period: Int) {
+  require less.size == more.size, 0 <= period < less.size
+  require every at in 0..less.size {
+    less[at].target == more[at].target
+      and less[at].shipped - less[at].returned + less[at].unsupplied
+        <= more[at].shipped - more[at].returned + more[at].unsupplied
+      and less[at].carried_in == carried_into(at, less)
+      and more[at].carried_in == carried_into(at, more)
+  }
+
+  claim less[period].carried_in <= more[period].carried_in
+
+  if period > 0 { larger_totals_carry_more(less, more, period - 1) }
+}

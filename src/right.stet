@@ -92,6 +92,12 @@ pub fn Right.advance_to(edit self, day: Date) {
     @lapse == old @lapse
   }
 
+  // The shortfall on record is the one that the make-up period closed with.
+  claim if @lapse != old @lapse and @lapse is some(lapse) {
+    lapse.make_up.last_day.plus_days(1) is some(day_after)
+      and lapse.shortfall == (old self).measures_on(day_after)[lapse.make_up.period].shortfall()
+  }
+
   // Nobody loses a right over a period in which they bought, or were owed, the whole target.
   claim if @lapse != old @lapse and @lapse is some(lapse) {
     (old self).misses_target_at_close(lapse.make_up)
@@ -250,6 +256,19 @@ fn Right.give_notice(edit self, notice: Notice) {
 
 pub fn Right.standing(self) -> Standing {
   claim (result is :ended(_)) == not @is_exclusive()
+  claim if result is :ended(lapse) { @lapse == lapse }
+  claim (result is :making_up(_, _))
+    == any make_up in @calendar.make_ups { make_up.noticed <= @today <= make_up.last_day }
+
+  // What's left to make up is the missed period's shortfall.
+  claim if result is :making_up(make_up, still_to_buy) {
+    measures = @measures()
+    missed = make_up.period
+    bought_or_owed = measure.carried_into(missed, measures) + @counted(missed, @today)
+    @calendar.make_ups.last() == make_up
+      and still_to_buy == measures[missed].shortfall()
+      and still_to_buy == max(@calendar.targets[missed].amount - bought_or_owed, 0)
+  }
 
   if @lapse is some(lapse) { return :ended(lapse) }
   make_up = @calendar.unfinished_make_up(@today) else return :exclusive
@@ -373,4 +392,15 @@ pub proof fn same_counts_same_shortfall(a: Right, b: Right, period: Size, day: D
   claim a.measures_on(day)[period].shortfall() == b.measures_on(day)[period].shortfall()
 
   measure.same_totals_carry_the_same(a.measures_on(day), b.measures_on(day), period)
+}
+
+// Time alone never adds to a shortfall, so a distributor who is told that nothing is left to make
+// up keeps its right unless more is entered.
+pub proof fn waiting_adds_no_shortfall(right: Right, period: Size, day: Date) {
+  require period <= right.calendar.targets.size, right.today <= day
+  claim right.measures_on(day)[period].shortfall() <= right.measures()[period].shortfall()
+
+  prove every at: Int { right.counted(at, right.today) <= right.counted(at, day) }
+
+  measure.larger_totals_carry_more(right.measures_on(right.today), right.measures_on(day), period)
 }
