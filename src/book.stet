@@ -65,6 +65,16 @@ pub fn Book.advance_to(edit self, day: Date) {
 pub fn Book.record(edit self, id: Str, event: Event) {
   claim if fails { identical(self, old self) }
 
+  // A new right is granted just when nobody holds its territory.
+  claim succeeds
+    == if (old @rights).get(id) is some(was) {
+      was.accepts(event)
+    } else {
+      event is :grant(grant) and every _, right in old @rights {
+        right.territory != Territory(grant.country, grant.product_line) or right.lapse is not none
+      }
+    }
+
   // No entry ends or replaces a right, or touches another one.
   claim every each, was in old @rights {
     @rights.get(each) is some(now)

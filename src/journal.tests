@@ -64,6 +64,34 @@ test "a malformed line is named, with its field" {
   expect problem_with(warned[0].replace("60", "0")) == `4: "make_up_days": must be at least 1`
 }
 
+// Returns what's wrong with one or more entries for R, each given from its type on.
+fn problem_on(day: Str, entries: [Str]) -> Text {
+  lines = entries.map(entry => `{"date":"` + day + `","right":"R","type":` + entry + "}")
+  problem_with(lines.join("\n"))
+}
+
+test "an entry that can't be true is named, with the reason" {
+  day = "2026-02-01"
+  order = `"order","id":"A","due":"2026-02-01","amount":1`
+  expect problem_with(warned[0]) == "4: a right with this id has already been granted"
+  expect problem_with(warned[0].replace(`"R"`, `"S"`))
+    == "4: the territory is still exclusive under R"
+  expect problem_with(warned[1]) == "4: there are already targets through 2025-12-31"
+  expect problem_on(day, [`"target","through":"2026-01-31","amount":1`])
+    == "4: a target can't be entered after its period has ended"
+  expect problem_on(day, [order, order]) == "5: the id A is already in use"
+  expect problem_on("2026-02-02", [order]) == "4: an order can't be due before it's placed"
+  expect problem_on(day, [`"shortage","order":"A","amount":1`])
+    == "4: there is no order A at this point"
+  expect problem_on(day, [`"return","shipment":"A","amount":1,"reason":"unwanted"`])
+    == "4: there is no shipment A at this point"
+
+  notice = `"notice","period_through":"2025-12-31"`
+  expect problem_on("2025-12-31", [notice]) == "4: a notice can't be given until its period is over"
+  expect problem_on("2026-03-11", [notice]) == "4: another make-up period runs through 2026-03-11"
+  expect problem_on("2026-03-12", [notice]) == "4: the right is no longer exclusive"
+}
+
 test "a make-up period that no calendar can hold is refused" {
   journal = journal_with([]).replace(":60}", ":{Int.max_value()}}")
   expect replay(journal, date("2026-01-10")) fails BadLine { number: 3, .. }

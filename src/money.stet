@@ -6,3 +6,6 @@ pub type Amount = Money where it > 0, "must be more than 0"
 
 // What a distributor has to buy in a period. It's 0 for a period with no minimum.
 pub type Quota = Money where it >= 0, "can't be negative"
+
+// The largest sum that a Money can hold.
+pub const largest: Money = 92_233_720_368_547_758.07

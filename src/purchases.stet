@@ -46,6 +46,8 @@ pub type Purchases {
     0 <= shipment.defective <= shipment.returned <= shipment.amount
   }
 
+  claim @total_ordered == @orders.values().sum(each => each.amount)
+
   // Every shipment is taken off an order.
   claim @shipments.values().sum(each => each.amount) == @orders.values().sum(each => each.shipped)
 
@@ -67,6 +69,7 @@ pub fn Purchases.new() -> Purchases { Purchases {} }
 
 pub fn Purchases.order(edit self, today: Date, id: Str, due: Date, amount: Amount) {
   claim if fails { identical(self, old self) }
+  claim succeeds == (not (old @orders).has(id) and today <= due and (old self).has_room_for(amount))
 
   if @orders.has(id) { fail Refusal.id_taken(id) }
   if due < today { fail Refusal.due_in_the_past }
@@ -209,6 +212,10 @@ pub fn Purchases.credits(self, calendar: Calendar, today: Date) -> List<Credit> 
   }
 
   shipped + unsupplied
+}
+
+pub spec fn Purchases.has_room_for(self, amount: Money) -> Bool {
+  @orders.values().sum(order => order.amount) + amount <= money.largest
 }
 
 pub spec fn Purchases.shipped_toward(self, calendar: Calendar, period: Int) -> Money {

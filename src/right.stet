@@ -119,6 +119,7 @@ fn Right.closing_shortfall(self, make_up: MakeUp) -> Money {
 
 // Records something that happened today, or fails with a Refusal.
 pub fn Right.record(edit self, event: Event) {
+  claim succeeds == (old self).accepts(event)
   claim if fails { identical(self, old self) }
 
   // Only time can end exclusivity.
@@ -242,6 +243,7 @@ pub fn Right.record(edit self, event: Event) {
 }
 
 fn Right.give_notice(edit self, notice: Notice) {
+  claim succeeds == (old self).accepts_notice(notice)
   claim every day: Date {
     if day <= @today { @calendar.period_for(day) == (old @calendar).period_for(day) }
   }
@@ -289,6 +291,12 @@ pub fn Right.measures(self) -> List<Measure> {
       and measured.carried_in == measure.carried_into(period, result)
   }
 
+  claim result.size == @calendar.targets.size + 1
+  claim every period, measured in result {
+    measured.shortfall() == max(-@balance(period, @today), 0)
+      and measured.surplus() == max(@balance(period, @today), 0)
+  }
+
   @measures_on(@today)
 }
 
@@ -307,7 +315,16 @@ fn Right.measures_on(self, day: Date) -> List<Measure> {
 
   claim every period, measured in result { measured.unsupplied == @unsupplied_in(period, day) }
 
-  measure.measure(@calendar.quotas(), @purchases.credits(@calendar, day))
+  claim every period, measured in result {
+    measured.carried_in + @counted(period, day) - measured.target == @balance(period, day)
+  }
+
+  measures = measure.measure(@calendar.quotas(), @purchases.credits(@calendar, day))
+  prove every period, measured in measures {
+    measured.carried_in + @counted(period, day) - measured.target == @balance(period, day)
+  }
+
+  measures
 }
 
 // A claim can't call a method that edits, so the book's claims call these two.
@@ -344,6 +361,48 @@ spec fn Right.unsupplied_in(self, period: Int, day: Date) -> Money {
 
 spec fn Right.counted(self, period: Int, day: Date) -> Money {
   @purchases.counted(@calendar, period, day)
+}
+
+// How far a period is over its target as of a day. It's negative for a period that's short.
+spec fn Right.balance(self, period: Int, day: Date) -> Money {
+  carried_in: Money = if period > 0 { max(@balance(period - 1, day), 0) } else { 0 }
+  target: Money = @calendar.targets.get(period)?.amount else 0
+  carried_in + @counted(period, day) - target
+}
+
+// Whether an event can be true today.
+pub spec fn Right.accepts(self, event: Event) -> Bool {
+  orders = @purchases.orders
+  match event {
+    :grant(_) => false
+    :target(target) => @today <= target.through
+      and every earlier in @calendar.targets { earlier.through < target.through }
+    :order(order) =>
+      not orders.has(order.id) and @today <= order.due and @purchases.has_room_for(order.amount)
+    :shipment(shipment) => not @purchases.shipments.has(shipment.id)
+      and orders.get(shipment.order) is some(order)
+      and order.shipped + order.canceled + shipment.amount <= order.amount
+    :shortage(part) => orders.get(part.order) is some(order)
+      and order.shipped + order.canceled + order.short + part.amount <= order.amount
+    :cancellation(part) => orders.get(part.order) is some(order)
+      and @today <= order.due
+      and order.shipped + order.canceled + order.short + part.amount <= order.amount
+    :goods_return(goods) => @purchases.shipments.get(goods.shipment) is some(shipment)
+      and shipment.returned + goods.amount <= shipment.amount
+    :notice(notice) => @accepts_notice(notice)
+  }
+}
+
+spec fn Right.accepts_notice(self, notice: Notice) -> Bool {
+  is_short = any period, target in @calendar.targets {
+    target.through == notice.period_through and @balance(period, @today) < 0
+  }
+
+  is_short
+    and notice.period_through < @today
+    and @lapse is none
+    and @today.plus_days(@grant.make_up_days) is not none
+    and every make_up in @calendar.make_ups { make_up.last_day < @today }
 }
 
 // Whether an event that's new since `was` stands in this right's records.

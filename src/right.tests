@@ -122,6 +122,17 @@ test "orders and shipments that can't be true are refused" {
   expect right.ship("A2", "A", 40.01) fails :more_than_is_left(40)
 }
 
+test "the largest orders that are accepted can be measured against the largest target" {
+  var right = new_right()
+  right.record(:target(Target { through: date("2027-12-31"), amount: money.largest }))
+  right.buy("A", money.largest - 0.01)
+  right.take_back("A", money.largest - 0.01, :defective)
+  right.order("B", "2025-01-01", 0.01)
+  expect right.order("C", "2025-01-01", 0.01) fails :total_too_large
+  right.on("2028-01-01")
+  expect right.unsupplied() == [money.largest, 0, 0, 0] and right.shortfalls() == [0, 0, 200, 0]
+}
+
 test "a shortage lowers the target, and a cancellation doesn't" {
   var right = new_right()
   right.order("A", "2025-06-30", 100)
