@@ -3,16 +3,16 @@
 import random
 import time { Date }
 import ./book { Book }
-import ./calendar { Target }
+import ./calendar { MakeUp, Target }
 import ./helpers { date }
 import ./money { Money }
-import ./right { Event, Grant, NewOrder, NewShipment, Notice, OrderPart, Return }
+import ./right {
+  Event, Grant, Lapse, NewOrder, NewShipment, Notice, OrderPart, Return, Right, Standing,
+}
 import ./territory { Territory }
 
-const make_up_days = 4
-
 // Orders, shipments and periods are named by their positions.
-type Step =
+pub type Step =
   | target(through: Int, amount: Int)
   | order(due: Int, amount: Int)
   | ship(order: Int, amount: Int)
@@ -21,12 +21,14 @@ type Step =
   | take_back(shipment: Int, amount: Int, is_defective: Bool)
   | notice(period: Int)
 
-data Page { target: Int = 0, shipped: Int = 0, returned: Int = 0, unsupplied: Int = 0 }
-data Owed { due: Int, open: Int, short: Int = 0, relieved: Int? = none }
-data Sent { period: Int, kept: Int }
-data Warning { period: Int, day: Int }
+pub data Page { target: Int = 0, shipped: Int = 0, returned: Int = 0, unsupplied: Int = 0 }
+pub data Owed { due: Int, open: Int, short: Int = 0, relieved: Int? = none }
+pub data Sent { period: Int, kept: Int }
+pub data Warning { period: Int, day: Int }
+pub data Loss { warning: Warning, shortfall: Int }
 
-data Clerk {
+pub data Clerk {
+  make_up_days: Int,
   day: Int = 0,
   period_ends: List<Int> = [],
   pages: List<Page> = [Page {}],
@@ -34,25 +36,30 @@ data Clerk {
   orders: List<Owed> = [],
   shipments: List<Sent> = [],
   warning: Warning? = none,
-  is_exclusive: Bool = true,
+  loss: Loss? = none,
 }
+
+pub fn Clerk.is_exclusive(self) -> Bool { @loss is none }
 
 fn Clerk.open_page(self) -> Int {
   if @warning is some(warning) and @day > warning.day { warning.period } else { @current }
 }
 
-fn Clerk.shortfalls(self) -> List<Int> {
-  var shortfalls = List<Int>(), surplus = 0
+// Returns what each period is short by, or a negative number if it has a surplus.
+pub fn Clerk.missing(self) -> List<Int> {
+  var all_missing = List<Int>(), surplus = 0
   for page in @pages {
     missing = (page.target - page.unsupplied) - (surplus + page.shipped - page.returned)
-    shortfalls.push(max(missing, 0))
+    all_missing.push(missing)
     surplus = max(-missing, 0)
   }
 
-  shortfalls
+  all_missing
 }
 
-fn Clerk.close_day(edit self) {
+pub fn Clerk.shortfalls(self) -> List<Int> { @missing().map(missing => max(missing, 0)) }
+
+pub fn Clerk.close_day(edit self) {
   period = @open_page()
   for edit order in @orders {
     if order.due != @day { continue }
@@ -60,8 +67,9 @@ fn Clerk.close_day(edit self) {
     @pages[period].unsupplied += order.open + order.short
   }
 
-  if @warning is some(warning) and @day == warning.day + make_up_days {
-    if @shortfalls()[warning.period] > 0 { @is_exclusive = false }
+  if @warning is some(warning) and @day == warning.day + @make_up_days {
+    shortfall = @shortfalls()[warning.period]
+    if shortfall > 0 { @loss = Loss { warning, shortfall } }
     @warning = none
   }
 
@@ -70,7 +78,7 @@ fn Clerk.close_day(edit self) {
 }
 
 // Returns false if the step has to be refused.
-fn Clerk.enter(edit self, step: Step) -> Bool {
+pub fn Clerk.enter(edit self, step: Step) -> Bool {
   match step {
     :target(through, amount) => {
       if through < @day or @period_ends.any(end => end >= through) { return false }
@@ -111,7 +119,7 @@ fn Clerk.enter(edit self, step: Step) -> Bool {
       if is_defective { @pages[sent.period].unsupplied += amount }
     }
     :notice(period) => {
-      if not @is_exclusive or @warning is not none or period >= @current { return false }
+      if not @is_exclusive() or @warning is not none or period >= @current { return false }
       if @shortfalls()[period] == 0 { return false }
       @warning = Warning { period, day: @day }
     }
@@ -120,11 +128,11 @@ fn Clerk.enter(edit self, step: Step) -> Bool {
   true
 }
 
-fn on_day(day: Int) -> Date {
+pub fn on_day(day: Int) -> Date {
   date("2027-12-20").plus_days(day) else panic("a run is short")
 }
 
-fn Clerk.event_for(self, step: Step) -> Event {
+pub fn Clerk.event_for(self, step: Step) -> Event {
   match step {
     :target(through, amount) => :target(Target { through: on_day(through), amount: Money(amount) })
     :order(due, amount) =>
@@ -143,7 +151,7 @@ fn Clerk.event_for(self, step: Step) -> Event {
 }
 
 // Mostly names recent things, so that steps overlap, and now and then one that doesn't exist.
-fn Clerk.draw_step(self, edit rng: random.Rng) -> Step {
+pub fn Clerk.draw_step(self, edit rng: random.Rng) -> Step {
   order = max(@orders.size - rng.below(5), 0)
   amount = 1 + rng.below(3)
   match rng.below(12) {
@@ -157,8 +165,21 @@ fn Clerk.draw_step(self, edit rng: random.Rng) -> Step {
   }
 }
 
-fn expect_agreement(book: Book, clerk: Clerk) {
-  right = book.rights["R"]
+fn Clerk.make_up_for(self, warning: Warning) -> MakeUp {
+  last_day = on_day(warning.day + @make_up_days)
+  MakeUp { period: warning.period, noticed: on_day(warning.day), last_day }
+}
+
+fn Clerk.standing(self) -> Standing {
+  if @loss is some(loss) {
+    return :ended(Lapse { make_up: @make_up_for(loss.warning), shortfall: Money(loss.shortfall) })
+  }
+
+  warning = @warning else return :exclusive
+  :making_up(@make_up_for(warning), Money(@shortfalls()[warning.period]))
+}
+
+pub fn expect_agreement(right: Right, clerk: Clerk) {
   measures = right.measures()
   expect measures.map(each => (Money(each.target), each.shipped, each.returned, each.unsupplied))
     == clerk.pages.map(page => {
@@ -166,14 +187,15 @@ fn expect_agreement(book: Book, clerk: Clerk) {
     })
 
   expect measures.map(each => each.shortfall()) == clerk.shortfalls().map(each => Money(each))
-  expect right.is_exclusive() == clerk.is_exclusive
-  expect (right.standing() is :making_up(_, _)) == (clerk.warning is not none)
-  expect (book.appointment(Territory("VN", "skincare")) is :blocked(_)) == clerk.is_exclusive
+  expect measures.map(each => each.surplus()) == clerk.missing().map(each => Money(max(-each, 0)))
+  expect right.is_exclusive() == clerk.is_exclusive()
+  expect right.standing() == clerk.standing()
 }
 
 // Returns the book that the run ends with.
 fn run_both(seed: u64) -> Book {
-  var rng = random.new(seed), clerk = Clerk {}, book = Book.new(on_day(0))
+  make_up_days = 4
+  var rng = random.new(seed), clerk = Clerk { make_up_days }, book = Book.new(on_day(0))
   grant = Grant { distributor: "Hoa Sen", country: "VN", product_line: "skincare", make_up_days }
   book.record("R", :grant(grant))
   for _ in 0..150 {
@@ -188,7 +210,8 @@ fn run_both(seed: u64) -> Book {
       expect is_recorded == clerk.enter(step)
     }
 
-    expect_agreement(book, clerk)
+    expect_agreement(book.rights["R"], clerk)
+    expect (book.appointment(Territory("VN", "skincare")) is :blocked(_)) == clerk.is_exclusive()
   }
 
   book
