@@ -1,5 +1,10 @@
 // These tests run the real main on a simulated machine.
+import random
 import server/scenarios { CommandResult, run_command, write_file }
+import ./history { draw_history }
+import ./model { on_day }
+import ./office { Market }
+import ./printout { report_of, squeeze, summary_of }
 
 const example: [u8] = embed "../example/journal.jsonl"
 const example_report: Str = embed "../example/report.txt"
@@ -40,6 +45,13 @@ test "a name can't add a line to the report" with scenarios {
   })
 }
 
+test "an order's id can't add a line to the report" with scenarios {
+  with_example(() => {
+    write_file("journal", example.replace("PO-3", `PO\n3`))
+    expect run_command("report journal 2026-02-10").stdout.contains("PO\u{fffd}3")
+  })
+}
+
 test "a bad journal or command line exits with 2, and gives no answer" with scenarios {
   with_example(() => {
     write_file("bad", example.replace(`"amount":60000`, `"amount":90001`))
@@ -48,6 +60,8 @@ test "a bad journal or command line exits with 2, and gives no answer" with scen
       stderr: "exclusivity: line 10: the amount is more than the 90000.00 that is left\n",
     }
 
+    expect run_command("may-appoint bad 2025-01-01 TH makeup")
+      is CommandResult { exit_code: 2, stdout: "", .. }
     expect run_command("report x 2026-02-10")
       == CommandResult { exit_code: 2, stderr: "exclusivity: \"x\": no such file or folder\n" }
     expect run_command("report journal 2026-02-30").exit_code == 2
@@ -76,5 +90,31 @@ test "may-appoint warns about a territory that it doesn't know" with scenarios {
     expect run_command("may-appoint journal 2026-02-05 VN skncare").stdout
       .contains("check their spelling")
     expect run_command("may-appoint journal 2026-02-05 Vietnam skincare").exit_code == 2
+  })
+}
+
+test "both commands say what the office knew on the day" (seed: u64) with scenarios {
+  var rng = random.new(seed)
+  history = draw_history(edit rng)
+  text = history.journal(edit rng)
+  office = history.evenings[rng.below(history.evenings.size)]
+  day = on_day(office.day)
+  scenarios.run(main, autostart: false, () => {
+    write_file("journal", text)
+    reported = run_command("report journal {day}")
+    expect reported.exit_code == 0 and squeeze(reported.stdout) == report_of(office)
+
+    for market in Market.all {
+      answered = run_command("may-appoint journal {day} {market.country} {market.product_line}")
+      lines = squeeze(answered.stdout)
+      if office.desks.find_last_where(desk => desk.market == market) is some(at) {
+        is_held = office.desks[at].clerk.is_exclusive()
+        expect answered.exit_code == if is_held { 1 } else { 0 }
+        expect lines[0] == "{if is_held { "No" } else { "A" }} second distributor may be appointed."
+        expect lines[1..] == summary_of(office, at)
+      } else {
+        expect answered.exit_code == 0 and answered.stdout.contains("No right had been granted")
+      }
+    }
   })
 }
