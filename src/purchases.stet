@@ -51,6 +51,15 @@ pub type Purchases {
   // Every shipment is taken off an order.
   claim @shipments.values().sum(each => each.amount) == @orders.values().sum(each => each.shipped)
 
+  // Goods that were reported short stay so until they're shipped.
+  claim every method {
+    every id, was in old @orders {
+      @orders.get(id) is some(now)
+        and now.short >= min(was.short, now.amount - now.canceled - now.shipped)
+        and now.shipped + now.short >= was.shipped + was.short
+    }
+  }
+
   // No order or shipment is dropped, or changes its date or its amount.
   claim every method {
     every id, was in old @orders {

@@ -192,6 +192,15 @@ pub fn Right.record(edit self, event: Event) {
     }
   }
 
+  // It counts by lowering the target.
+  claim if succeeds and event is :order(order) {
+    placed = @purchases.orders[order.id]
+    every period: Int, day: Date {
+      @unsupplied_in(period, day) - (old self).unsupplied_in(period, day)
+        == placed.relief_for(order.amount, @calendar, period, day)
+    }
+  }
+
   // Whether the exporter ships on the due date, late, never or with defects makes no difference.
   claim every period: Int, day: Date {
     if (old self).is_up_to_exporter(event, day) {
