@@ -1,7 +1,8 @@
 # Notes
 
 ## Open questions
-SPEC.md is a short brief, so these were decided here. Check them against the real contracts.
+SPEC.md is a short brief, so these were decided here. Check them against the real contracts. The
+last one can cost a distributor its right.
 
 1. **Does an unfilled order lower the target only if a shortage was entered?** Here it always does,
    once its due date has passed, so that a forgotten entry can't cost a distributor its right. An
@@ -15,6 +16,11 @@ SPEC.md is a short brief, so these were decided here. Check them against the rea
 5. **What becomes of a distributor whose exclusivity has ended?** Here its purchases are still
    measured, and the territory may be granted again, to anyone. Whether its contract allows a new
    exclusive grant is left to the sales team.
+6. **Should an early shipment be able to hurt a distributor?** Here it counts on the day that it's
+   shipped, and not where it was due. So an order that's due in a make-up period, but shipped on or
+   before the day of the notice, counts toward the current period and makes nothing up, even if it
+   comes back defective. Had it never been shipped, it would have saved the right. Likewise, goods
+   that are shipped into a period that's short anyway leave nothing for the one they were due in.
 
 ## Rules that must always hold
 1. I lose my exclusivity only after a notice, and a make-up period that closes with a shortfall.

@@ -252,6 +252,16 @@ test "an unfilled make-up order saves the right, if it was due in time" {
   expect right.is_exclusive() == is_in_time
 }
 
+// NOTES.md has this as an open question.
+test "an order that's due in the make-up period doesn't make it up if it's shipped before that" {
+  is_shipped_early = each(true, false)
+  var right = warned_right()
+  right.order("A", "2026-02-01", 30)
+  if is_shipped_early { right.ship("A1", "A", 30) }
+  right.on("2026-03-12")
+  expect right.is_exclusive() == not is_shipped_early
+}
+
 test "make-up goods that are sent back before the close don't count" {
   var right = warned_right()
   right.on("2026-02-01")
