@@ -328,12 +328,7 @@ fn Right.measures_on(self, day: Date) -> List<Measure> {
     measured.carried_in + @counted(period, day) - measured.target == @balance(period, day)
   }
 
-  measures = measure.measure(@calendar.quotas(), @purchases.credits(@calendar, day))
-  prove every period, measured in measures {
-    measured.carried_in + @counted(period, day) - measured.target == @balance(period, day)
-  }
-
-  measures
+  measure.measure(@calendar.quotas(), @purchases.credits(@calendar, day))
 }
 
 // A claim can't call a method that edits, so the book's claims call these two.
@@ -459,6 +454,7 @@ pub proof fn same_counts_same_shortfall(a: Right, b: Right, period: Size, day: D
   require every at: Int { a.counted(at, day) == b.counted(at, day) }
   claim a.measures_on(day)[period].shortfall() == b.measures_on(day)[period].shortfall()
 
+  // The surplus that's carried in is the only other part of a shortfall.
   measure.same_totals_carry_the_same(a.measures_on(day), b.measures_on(day), period)
 }
 
