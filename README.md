@@ -70,24 +70,38 @@ test "a target that's never made up opens the territory" {
 ```
 
 ## What's proved, and what's tested
-Proved of the library, for every call that returns:
-- Exclusivity ends only after a notice for a period that was over and short, and a make-up period of
-  the agreed length that closed with a shortfall. It then does end, for good. Nobody loses a right
-  over a period in which they bought, or were owed, the whole target.
-- A shipment adds to the shipments of exactly one period, and the periods add up to all that was
-  shipped. A later target or notice doesn't change which period a past day counts toward.
-- Placing an order credits its whole amount from the day after it's due, though nothing is shipped.
-  Whether the exporter ships it on the due date, late, never or with defects changes no shortfall
-  from then on. What is short or overdue can't be canceled.
-- Each period starts with exactly the surplus of the one before.
-- No territory is exclusive under two rights, and an appointment is blocked just when one holds it.
-- A refused entry changes nothing.
+Proved of the library, from `Book` down, for every call that returns:
+- **Ending.** Exclusivity ends only after a notice for a period that was over and short, and a
+  make-up period of the agreed length that closed with a shortfall. It then does end, for good.
+  Nobody loses a right over a period in which they bought, or were owed, the whole target.
+- **Making up.** The amount left to make up is the missed period's shortfall, and waiting never adds
+  to it. An ended right shows the shortfall that it closed with.
+- **Entries.** An entry is accepted just when it can be true, as `Right.accepts` in src/right.stet
+  spells out, or is a new grant of a territory that nobody holds. It then reaches its own right and
+  no other. A refused entry changes nothing, and the passing of time drops no right or entry.
+- **Shipments.** A shipment adds to the shipments of exactly one period, and no later entry moves
+  it. The periods add up to all that was shipped. However early or late it is, the same goods don't
+  also lower the target of the period that they were due in.
+- **Unsupplied orders.** An order lowers a target by its whole amount from the day after it's due,
+  though nothing is shipped. Whether the exporter ships it on the due date, late, never or with
+  defects changes no shortfall from then on. What is short or overdue can't be canceled.
+- **Returns and cancellations.** An unwanted return takes just its amount off the period that its
+  shipment counted toward. A cancellation takes just its amount off the relief in the period that
+  its order was due in. Any other period changes only by the surplus that it's carried.
+- **Surpluses.** Each period starts with exactly the surplus of the one before.
+- **Appointments.** No territory is exclusive under two rights, and an appointment is blocked just
+  when one holds it. The answer names that right, or else the last one to be granted the territory.
 
-Only tested: that valid entries are accepted and others refused, that returns, shortages,
-cancellations and early shipments take the right amounts off what they refer to, matching the
-spellings of a product line, reading and ordering the journal, and all that the command prints. One
-test compares the library with a separate day-by-day model on random histories, and one runs the
-command on a journal of 385,000 lines.
+Where the proofs stop:
+- They don't say that shipping early is harmless, and it isn't always: see question 6 in NOTES.md.
+- They begin at `Book`. Reading the journal, putting it in date order, stopping at the date that's
+  asked for, and all that the command prints or exits with are only tested.
+- Which spellings are the same product line is only tested, as is the reason that a refusal gives.
+
+The tests compare the library with a separate day-by-day model on random histories, which have
+several rights and territories that are granted again. They write such histories as journals with
+their dates out of order, and compare the book and both commands' output as of dates before, among
+and after the entries. One script runs the command on a journal of 385,000 lines.
 
 Checked at run time: that time doesn't move backward, and that no sum overflows. A right's orders
-are refused before their total could.
+are refused before their total could. That this keeps every other sum in range is only tested.
