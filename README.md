@@ -42,15 +42,13 @@ can be added at the end. Those of one date are taken in the order of their lines
 | `notice` | `period_through` | A warning was given for the period that ended on that date. |
 
 ## The library
-Start from `Book` in src/book.stet, or get one from `journal.replay(text, date)`. This example goes
-in src/.
+Add this folder to a Stet project with `stet add DIR exporter/exclusivity`. Start from a new `Book`,
+or get one from `exclusivity.replay(journal_text, date)`. [exclusivity.stet](exclusivity.stet) lists
+all that you can use.
 
 ```stet
 import time { Date }
-import ./book { Book }
-import ./calendar { Target }
-import ./right { Grant, Notice }
-import ./territory { Territory }
+import exporter/exclusivity { Book, Grant, Notice, Target, Territory }
 
 fn day(text: Str) -> Date { Date.parse(text) else panic("not a date") }
 

@@ -62,7 +62,7 @@ pub fn Book.advance_to(edit self, day: Date) {
 
 // Records something that happened to a right today, or fails with a Refusal. A right's first event
 // is its grant.
-pub fn Book.record(edit self, id: Str, event: Event) {
+pub fn Book.record(edit self, id: Str, event: Event) fails Refusal {
   claim if fails { identical(self, old self) }
 
   // A new right is granted just when nobody holds its territory.

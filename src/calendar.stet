@@ -31,9 +31,9 @@ pub type Calendar {
     every earlier in 0..later { @make_ups[earlier].last_day < @make_ups[later].noticed }
   }
 
-pub fn Calendar.new() -> Calendar { Calendar {} }
+internal fn Calendar.new() -> Calendar { Calendar {} }
 
-pub fn Calendar.add_target(edit self, today: Date, target: Target) {
+internal fn Calendar.add_target(edit self, today: Date, target: Target) {
   claim if fails { self == old self } else { @targets == old @targets + [target] }
 
   // What has been counted stays in its period.
@@ -50,7 +50,7 @@ pub fn Calendar.add_target(edit self, today: Date, target: Target) {
 }
 
 // Starts the make-up period for a notice that's given today.
-pub fn Calendar.add_make_up(edit self, today: Date, period: Size, days: Days) {
+internal fn Calendar.add_make_up(edit self, today: Date, period: Size, days: Days) {
   require period < @targets.size
   claim if fails { self == old self }
 
@@ -77,7 +77,7 @@ pub fn Calendar.unfinished_make_up(self, today: Date) -> MakeUp? {
 }
 
 // Returns each period's target, which is 0 for the one that follows the last target.
-pub fn Calendar.quotas(self) -> List<Quota> {
+internal fn Calendar.quotas(self) -> List<Quota> {
   var quotas: List<Quota> = @targets.map(target => target.amount)
   quotas.push(0)
   quotas

@@ -74,9 +74,9 @@ pub type Purchases {
     }
   }
 
-pub fn Purchases.new() -> Purchases { Purchases {} }
+internal fn Purchases.new() -> Purchases { Purchases {} }
 
-pub fn Purchases.order(edit self, today: Date, id: Str, due: Date, amount: Amount) {
+internal fn Purchases.order(edit self, today: Date, id: Str, due: Date, amount: Amount) {
   claim if fails { identical(self, old self) }
   claim succeeds == (not (old @orders).has(id) and today <= due and (old self).has_room_for(amount))
 
@@ -87,7 +87,7 @@ pub fn Purchases.order(edit self, today: Date, id: Str, due: Date, amount: Amoun
   @orders[id] = Order { due, amount }
 }
 
-pub fn Purchases.ship(edit self, today: Date, id: Str, order_id: Str, amount: Amount) {
+internal fn Purchases.ship(edit self, today: Date, id: Str, order_id: Str, amount: Amount) {
   claim if fails { identical(self, old self) }
   claim if succeeds {
     due = (old @orders)[order_id].due
@@ -124,7 +124,7 @@ pub fn Purchases.ship(edit self, today: Date, id: Str, order_id: Str, amount: Am
   @shipments[id] = Shipment { counts_on: min(today, order.due), amount }
 }
 
-pub fn Purchases.report_shortage(edit self, order_id: Str, amount: Amount) {
+internal fn Purchases.report_shortage(edit self, order_id: Str, amount: Amount) {
   claim if fails { identical(self, old self) }
 
   edit order = @orders.get(order_id) else fail Refusal.unknown_order(order_id)
@@ -135,7 +135,7 @@ pub fn Purchases.report_shortage(edit self, order_id: Str, amount: Amount) {
 
 // A cancellation earns no relief. So it's refused for goods that are short or overdue, where a
 // distributor who gave up waiting would be blamed for the exporter's failure.
-pub fn Purchases.cancel(edit self, today: Date, order_id: Str, amount: Amount) {
+internal fn Purchases.cancel(edit self, today: Date, order_id: Str, amount: Amount) {
   claim if fails { identical(self, old self) }
 
   claim if succeeds {
@@ -155,7 +155,7 @@ pub fn Purchases.cancel(edit self, today: Date, order_id: Str, amount: Amount) {
   order.canceled += amount
 }
 
-pub fn Purchases.take_back(edit self, shipment_id: Str, amount: Amount, reason: ReturnReason) {
+internal fn Purchases.take_back(edit self, shipment_id: Str, amount: Amount, reason: ReturnReason) {
   claim if fails { identical(self, old self) }
   claim if succeeds {
     counts_on = (old @shipments)[shipment_id].counts_on
@@ -178,7 +178,7 @@ pub fn Purchases.take_back(edit self, shipment_id: Str, amount: Amount, reason: 
 }
 
 // Returns all that counts toward a target so far. An order counts once its due date has passed.
-pub fn Purchases.credits(self, calendar: Calendar, today: Date) -> List<Credit> {
+internal fn Purchases.credits(self, calendar: Calendar, today: Date) -> List<Credit> {
   claim result.sum(credit => credit.shipped) == @shipments.values().sum(each => each.amount)
   claim every period: Int {
     result.sum(credit => if credit.period == period { credit.shipped } else { 0 })

@@ -118,7 +118,7 @@ fn Right.closing_shortfall(self, make_up: MakeUp) -> Money {
 }
 
 // Records something that happened today, or fails with a Refusal.
-pub fn Right.record(edit self, event: Event) {
+pub fn Right.record(edit self, event: Event) fails Refusal {
   claim succeeds == (old self).accepts(event)
   claim if fails { identical(self, old self) }
 
@@ -332,13 +332,13 @@ fn Right.measures_on(self, day: Date) -> List<Measure> {
 }
 
 // A claim can't call a method that edits, so the book's claims call these two.
-pub fn Right.advanced_to(take self, day: Date) -> Right {
+internal fn Right.advanced_to(take self, day: Date) -> Right {
   var right = self
   right.advance_to(day)
   right
 }
 
-pub fn Right.with_entry(take self, event: Event) -> Right {
+internal fn Right.with_entry(take self, event: Event) -> Right {
   var right = self
   right.record(event)
   right

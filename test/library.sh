@@ -8,5 +8,5 @@ cd user
 stet add "$project" exporter/exclusivity
 
 sed -n '/^```stet$/,/^```$/p' "$project/README.md" | grep -v '^```' > src/main.tests
-stet test > out
+stet test > out 2>&1 || { cat out; exit 1; }
 grep -q '1 test passed' out
