@@ -11,3 +11,47 @@ test "a product line is the same in full-width letters, or with typeset marks" {
   )
   expect Territory("VN", pasted) == Territory("VN", plain)
 }
+
+// Returns the characters that have a Unicode property.
+fn chars_with(property: Str) -> List<Char> {
+  ranges = unicode.property_ranges(property) else panic("Unicode defines the property")
+  var chars = List<Char>()
+  for range in ranges.chunks(2) {
+    for code in range[0]..=range[1] {
+      chars.push(Char.of(u32(code)) else panic("no surrogate is asked for"))
+    }
+  }
+
+  chars
+}
+
+test "no space, dash, quotation mark or invisible character changes a product line" {
+  property = each("White_Space", "Dash", "Pc", "Quotation_Mark", "DI", "Cc", "Cf")
+  plain = Territory("VN", "cr\u{e8}me")
+  for char in chars_with(property) {
+    // One of them comes between a letter and its accent.
+    expect Territory("VN", "{char}cr{char}e{char}\u{300}me{char}") == plain
+  }
+}
+
+test "a character is the same as its other forms, in either case" {
+  for char in chars_with(each("Cased", "Changes_When_NFKC_Casefolded")) {
+    typed = "a{char}"
+    for form in [unicode.nfd(typed), unicode.nfkc(typed), unicode.lower(typed)] {
+      expect Territory("VN", form) == Territory("VN", typed)
+    }
+  }
+}
+
+test "letters, digits and syllables tell product lines apart" {
+  var names: List<Text> = ["line"]
+  for char in "abcdefghijklmnopqrstuvwxyz0123456789\u{e8}\u{e9}\u{111}".chars {
+    names.push("line{char}")
+  }
+
+  for code in 0xac00..=0xd7a3 {
+    names.push("line{Char.of(u32(code)) else panic("these are Hangul's syllables")}")
+  }
+
+  expect Set.of(names.map(name => Territory("VN", name).product_line_key)).size == names.size
+}
