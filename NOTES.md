@@ -37,9 +37,10 @@ last one can cost a distributor its right.
   the date doesn't block an appointment on it, so date a grant on the day that it's signed.
 - Amounts have at most two decimal places, in one currency for each right. A target may be 0.
 - Ids are compared exactly. Those of orders and of shipments only have to differ within one right.
-- Product lines are the same if they differ only in case, invisible characters, or any kind of space,
-  hyphen, dash or underscore. Otherwise they never overlap. For a territory that was never granted,
-  `may-appoint` says yes, with a warning.
+- Product lines are the same if they differ only in case, a character's form (such as full-width),
+  invisible characters, or any kind of space, hyphen, dash, underscore, apostrophe or quotation mark.
+  Otherwise they never overlap. For a territory that was never granted, `may-appoint` says yes, with
+  a warning.
 - The first period begins with the grant, and each later one the day after the one before. Targets
   are entered in that order, each dated no later than its period's last day.
 - Exclusivity doesn't expire with the last target. Later purchases count toward the next one.

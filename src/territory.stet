@@ -15,19 +15,29 @@ pub Territory is Equal
 // "Skin Care" and "skincare" are the same product line. If they weren't, a slip in typing would
 // let a second distributor into an exclusive territory.
 pub fn Territory.new(country: Country, product_line: Name) -> Territory {
-  var product_line_key = ""
-  for char in unicode.name_key(product_line).chars {
-    if not is_separator(char) { product_line_key.push_char(char) }
+  // NFKD turns full-width letters into plain ones. The key is made last, so that a letter and its
+  // accent are joined even if something invisible stood between them.
+  var kept = ""
+  for char in unicode.nfkd(product_line).chars {
+    if not is_ignored(char) { kept.push_char(char) }
   }
 
-  Territory { country, product_line_key }
+  Territory { country, product_line_key: unicode.name_key(kept) }
 }
 
-// A name that's pasted from a contract may have a typeset hyphen, or one that can't be seen.
-fn is_separator(char: Char) -> Bool {
-  char.is_space()
-    or unicode.category(char) is :dash_punctuation | :connector_punctuation
-    or unicode.is_default_ignorable(char)
+// A name that's pasted from a contract may have a typeset hyphen or apostrophe, or a character that
+// can't be seen. Unicode files some of each under other categories, so those are listed.
+fn is_ignored(char: Char) -> Bool {
+  category = unicode.category(char)
+  is_dash = category is :dash_punctuation | :connector_punctuation
+    or char is '\u{2d7}' | '\u{2043}' | '\u{2053}' | '\u{2212}'
+  is_quote = category is :initial_punctuation | :final_punctuation
+    or char is '\'' | '"' | '\u{2bc}' | '\u{201a}' | '\u{201e}' | '\u{2e42}'
+    or char is '\u{300c}'..='\u{300f}' | '\u{301d}'..='\u{301f}'
+  is_invisible =
+    category is :control | :format or unicode.is_default_ignorable(char) or char == '\u{2800}'
+
+  char.is_space() or is_dash or is_quote or is_invisible
 }
 
 expect Territory("VN", " Skin  Care") == Territory("VN", "skin-care")
