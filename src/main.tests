@@ -118,3 +118,15 @@ test "both commands say what the office knew on the day" (seed: u64) with scenar
     }
   })
 }
+
+test "may-appoint gives no answer for a product line that isn't UTF-8" with scenarios {
+  with_example(() => {
+    write_file("journal", example.replace("skincare", "스킨"))
+    expect run_command("may-appoint journal 2026-02-05 VN 스킨").exit_code == 1
+
+    // This is the same word, from a terminal that uses the Korean code page 949.
+    typed = system.decode_file_name([0xbd, 0xba, 0xc5, 0xb2])
+    expect run_command("may-appoint journal 2026-02-05 VN {typed}")
+      is CommandResult { exit_code: 2, stdout: "", .. }
+  })
+}
