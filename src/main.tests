@@ -130,3 +130,21 @@ test "may-appoint gives no answer for a product line that isn't UTF-8" with scen
       is CommandResult { exit_code: 2, stdout: "", .. }
   })
 }
+
+test "a garbled product line is neither asked about nor granted" (high_bytes: [u8; 3])
+    with scenarios {
+  // None of these bytes is ASCII, so the command line keeps them in one word.
+  bytes = concat(["skin", high_bytes.map(byte => byte | 0x80)])
+  if bytes.utf8() is not none { return }
+
+  // The bytes either come as they are, or another program has replaced those that it couldn't read.
+  garbled = each(system.decode_file_name(bytes), bytes.utf8_lossy())
+  with_example(() => {
+    expect run_command("may-appoint journal 2026-02-05 VN {garbled}")
+      is CommandResult { exit_code: 2, stdout: "", .. }
+
+    write_file("journal", example.replace("skincare", garbled))
+    expect run_command("may-appoint journal 2026-02-05 VN skincare")
+      is CommandResult { exit_code: 2, stdout: "", .. }
+  })
+}
