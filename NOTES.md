@@ -41,6 +41,8 @@ last one can cost a distributor its right.
   invisible characters, or any kind of space, hyphen, dash, underscore, apostrophe or quotation mark.
   Otherwise they never overlap. For a territory that was never granted, `may-appoint` says yes, with
   a warning.
+- A product line that's garbled, with bytes that aren't UTF-8, U+FFFD or a private-use character, is
+  refused.
 - The first period begins with the grant, and each later one the day after the one before. Targets
   are entered in that order, each dated no later than its period's last day.
 - Exclusivity doesn't expire with the last target. Later purchases count toward the next one.

@@ -43,6 +43,7 @@ pub type BadLine = journal.BadLine
 // The values in both.
 pub type Territory = territory.Territory
 pub type Country = territory.Country
+pub type ProductLine = territory.ProductLine
 pub type Name = territory.Name
 pub type Money = money.Money
 pub type Amount = money.Amount

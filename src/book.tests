@@ -1,9 +1,9 @@
 import ./calendar { Target }
 import ./helpers { date }
 import ./right { Notice }
-import ./territory { Country, Name }
+import ./territory { Country, ProductLine }
 
-fn grant(country: Country, product_line: Name) -> Event {
+fn grant(country: Country, product_line: ProductLine) -> Event {
   :grant(Grant { distributor: "Hoa Sen", country, product_line, make_up_days: 60 })
 }
 

@@ -6,14 +6,14 @@ import time { Date }
 import ./book { Book }
 import ./journal
 import ./report
-import ./territory { Country, Name, Territory }
+import ./territory { Country, ProductLine, Territory }
 
 // Says which distributors have kept their exclusive rights, from a journal of entries.
 type Command =
   // show each right's standing and periods on a date
   | report(journal: cli.File, date: Date)
   // say whether a second distributor may be appointed, and exit with 1 if not
-  | may_appoint(journal: cli.File, date: Date, country: Country, product_line: Name)
+  | may_appoint(journal: cli.File, date: Date, country: Country, product_line: ProductLine)
 
 Command is cli.Cli
 

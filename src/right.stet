@@ -6,7 +6,7 @@ import ./measure { Measure }
 import ./money { Amount, Money }
 import ./purchases { Order, Purchases, ReturnReason, Shipment }
 import ./refusal { Refusal }
-import ./territory { Country, Name, Territory }
+import ./territory { Country, Name, ProductLine, Territory }
 
 pub type Event =
   | grant(Grant)
@@ -23,7 +23,12 @@ pub Event is Json {
   goods_return as "return"
 }
 
-pub data Grant { distributor: Name, country: Country, product_line: Name, make_up_days: Days }
+pub data Grant {
+  distributor: Name,
+  country: Country,
+  product_line: ProductLine,
+  make_up_days: Days,
+}
 
 // `due` is the last day on which the exporter can ship the order without being late.
 pub data NewOrder { id: Text, due: Date, amount: Amount }

@@ -7,6 +7,14 @@ pub type Country = Text
 
 pub type Name = Text where not unicode.trim(it).is_empty(), "can't be blank"
 
+// A garbled name would match no right, and so would pass for a territory that's free.
+pub type ProductLine = Name where not is_garbled(it), "has unreadable characters, and must be UTF-8"
+
+// Bytes that aren't UTF-8 become private-use characters in an argument, and U+FFFD in most editors.
+fn is_garbled(text: Str) -> Bool {
+  text.chars.any(char => char == '\u{fffd}' or unicode.category(char) is :private_use)
+}
+
 // One product line in one country.
 pub type Territory { pub readonly country: Country, product_line_key: Text }
 
@@ -14,7 +22,7 @@ pub Territory is Equal
 
 // "Skin Care" and "skincare" are the same product line. If they weren't, a slip in typing would
 // let a second distributor into an exclusive territory.
-pub fn Territory.new(country: Country, product_line: Name) -> Territory {
+pub fn Territory.new(country: Country, product_line: ProductLine) -> Territory {
   // NFKD turns full-width letters into plain ones. The key is made last, so that a letter and its
   // accent are joined even if something invisible stood between them.
   var kept = ""
