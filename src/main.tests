@@ -148,3 +148,17 @@ test "a garbled product line is neither asked about nor granted" (high_bytes: [u
       is CommandResult { exit_code: 2, stdout: "", .. }
   })
 }
+
+test "UK isn't a free territory while GB is held" with scenarios {
+  with_example(() => {
+    held = example.replace(`"country":"VN"`, `"country":"GB"`)
+    write_file("journal", held)
+    expect run_command("may-appoint journal 2026-02-05 GB skincare").exit_code == 1
+    expect run_command("may-appoint journal 2026-02-05 UK skincare")
+      is CommandResult { exit_code: 2, stdout: "", .. }
+
+    write_file("journal", held.replace(`"TH","product_line":"sun`, `"UK","product_line":"skin`))
+    expect run_command("report journal 2026-02-05")
+      is CommandResult { exit_code: 2, stdout: "", .. }
+  })
+}
