@@ -55,3 +55,23 @@ test "letters, digits and syllables tell product lines apart" {
 
   expect Set.of(names.map(name => Territory("VN", name).product_line_key)).size == names.size
 }
+
+test "each country has one code, and no code is for a group of them" {
+  // These are in use or once were, but stand for a country with another code, or for several.
+  for code in "UK EL FX EU EZ UN IC EA SU YU CS DD TP ZR BU AN".words() {
+    expect Country.of(code) is none
+  }
+
+  for code in "GB GR FR ES RU US CN HK MO TW JP KR VN TH ID MY SG PH AE SA XK".words() {
+    expect Country.of(code) is not none
+  }
+
+  var accepted = 0
+  for first in "ABCDEFGHIJKLMNOPQRSTUVWXYZ ".chars {
+    for second in "ABCDEFGHIJKLMNOPQRSTUVWXYZ ".chars {
+      if Country.of("{first}{second}") is not none { accepted += 1 }
+    }
+  }
+
+  expect accepted == 250  // ISO 3166-1 has 249, and Kosovo has a code of its own.
+}
