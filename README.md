@@ -32,7 +32,7 @@ can be added at the end. Those of one date are taken in the order of their lines
 
 | `type` | Fields | What happened |
 |-|-|-|
-| `grant` | `distributor`, `country`, `product_line`, `make_up_days` | An exclusive right began. The country is a code such as `VN`. |
+| `grant` | `distributor`, `country`, `product_line`, `make_up_days` | An exclusive right began. The country is its ISO 3166 code, such as `VN` or `GB`, or `XK` for Kosovo. |
 | `target` | `through`, `amount` | A target was set for the next period, which ends on `through`. |
 | `order` | `id`, `due`, `amount` | The exporter accepted an order, to ship by `due`. |
 | `shipment` | `id`, `order`, `amount` | All or part of an order was shipped. |

@@ -60,7 +60,7 @@ test "a malformed line is named, with its field" {
     == "4: ammount isn't allowed here. Did you mean amount?"
   expect problem_with(order[..30]) == "4: must be JSON, but ends too soon"
   expect problem_with(warned[0].replace("VN", "Vietnam"))
-    == `4: "country": must be two capital letters, such as VN`
+    == `4: "country": must be a country's ISO 3166 code, such as VN or GB`
   expect problem_with(warned[0].replace("60", "0")) == `4: "make_up_days": must be at least 1`
 }
 

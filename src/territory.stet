@@ -1,9 +1,20 @@
 import unicode
 
-// An ISO 3166 code. A name isn't accepted, since "Viet Nam" and "Vietnam" would be two countries.
+// A country has just one spelling. If "UK" were accepted, it would be free while "GB" was held.
 pub type Country = Text
-  where it.size == 2 and it.bytes.all(letter => letter is 'A'..='Z'),
-    "must be two capital letters, such as VN"
+  where country_codes.words().has(it), "must be a country's ISO 3166 code, such as VN or GB"
+
+// ISO 3166-1's two-letter codes, and XK, which is the usual one for Kosovo.
+const country_codes = """
+  AD AE AF AG AI AL AM AO AQ AR AS AT AU AW AX AZ BA BB BD BE BF BG BH BI BJ BL BM BN BO BQ BR BS
+  BT BV BW BY BZ CA CC CD CF CG CH CI CK CL CM CN CO CR CU CV CW CX CY CZ DE DJ DK DM DO DZ EC EE
+  EG EH ER ES ET FI FJ FK FM FO FR GA GB GD GE GF GG GH GI GL GM GN GP GQ GR GS GT GU GW GY HK HM
+  HN HR HT HU ID IE IL IM IN IO IQ IR IS IT JE JM JO JP KE KG KH KI KM KN KP KR KW KY KZ LA LB LC
+  LI LK LR LS LT LU LV LY MA MC MD ME MF MG MH MK ML MM MN MO MP MQ MR MS MT MU MV MW MX MY MZ NA
+  NC NE NF NG NI NL NO NP NR NU NZ OM PA PE PF PG PH PK PL PM PN PR PS PT PW PY QA RE RO RS RU RW
+  SA SB SC SD SE SG SH SI SJ SK SL SM SN SO SR SS ST SV SX SY SZ TC TD TF TG TH TJ TK TL TM TN TO
+  TR TT TV TW TZ UA UG UM US UY UZ VA VC VE VG VI VN VU WF WS XK YE YT ZA ZM ZW
+  """
 
 pub type Name = Text where not unicode.trim(it).is_empty(), "can't be blank"
 
