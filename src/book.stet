@@ -94,6 +94,11 @@ pub fn Book.record(edit self, id: Str, event: Event) fails Refusal {
     }
   }
 
+  // Rights stay in the order of their grants, so a territory's last right is its latest.
+  claim if succeeds and not (old @rights).has(id) {
+    @rights.keys() == (old @rights).keys() + [Text(id)]
+  }
+
   claim @today == old @today
 
   if edit @rights.get(id) is some(right) { return right.record(event) }
