@@ -71,7 +71,8 @@ test "a target that's never made up opens the territory" {
 Proved of the library, from `Book` down, for every call that returns:
 - **Ending.** Exclusivity ends only after a notice for a period that was over and short, and a
   make-up period of the agreed length that closed with a shortfall. It then does end, for good.
-  Nobody loses a right over a period in which they bought, or were owed, the whole target.
+  Nobody loses a right over a period whose whole target is met by the shipments and unfilled orders
+  that count toward it.
 - **Making up.** The amount left to make up is the missed period's shortfall, and waiting never adds
   to it. An ended right shows the shortfall that it closed with.
 - **Entries.** An entry is accepted just when it can be true, as `Right.accepts` in src/right.stet
@@ -92,14 +93,19 @@ Proved of the library, from `Book` down, for every call that returns:
 
 Where the proofs stop:
 - They don't say that shipping early is harmless, and it isn't always: see question 6 in NOTES.md.
+  Nor is it always harmless to turn late goods away (question 7).
+- They don't say that buying a period's target within its dates meets it. What's bought in a make-up
+  period counts toward the missed one, and its excess may not come back (question 8).
 - They begin at `Book`. Reading the journal, putting it in date order, stopping at the date that's
   asked for, and all that the command prints or exits with are only tested.
-- Which spellings are the same product line is only tested, as is the reason that a refusal gives.
+- Which spellings are the same product line is only tested, as are which countries and product lines
+  are accepted, and the reason that a refusal gives.
 
 The tests compare the library with a separate day-by-day model on random histories, which have
 several rights and territories that are granted again. They write such histories as journals with
 their dates out of order, and compare the book and both commands' output as of dates before, among
-and after the entries. One script runs the command on a journal of 385,000 lines.
+and after the entries. One script runs the command on a journal of 385,000 lines, and another adds
+the library to a new project and runs the example above.
 
 Checked at run time: that time doesn't move backward, and that no sum overflows. A right's orders
 are refused before their total could. That this keeps every other sum in range is only tested.

@@ -103,7 +103,7 @@ pub fn Right.advance_to(edit self, day: Date) {
       and lapse.shortfall == (old self).measures_on(day_after)[lapse.make_up.period].shortfall()
   }
 
-  // Nobody loses a right over a period in which they bought, or were owed, the whole target.
+  // Nobody loses a right over a period whose whole target is met by what counts toward it.
   claim if @lapse != old @lapse and @lapse is some(lapse) {
     (old self).misses_target_at_close(lapse.make_up)
   }
@@ -353,7 +353,7 @@ pub spec fn Right.has_the_entries_of(self, other: Right) -> Bool {
   @grant == other.grant and @calendar == other.calendar and identical(@purchases, other.purchases)
 }
 
-// Whether less than the missed period's target is bought or owed when a make-up period closes.
+// Whether less than the missed period's target counts toward it when a make-up period closes.
 pub spec fn Right.misses_target_at_close(self, make_up: MakeUp) -> Bool {
   make_up.last_day.plus_days(1) is some(day_after)
     and @calendar.targets.get(make_up.period) is some(target)

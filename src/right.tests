@@ -262,6 +262,46 @@ test "an order that's due in the make-up period doesn't make it up if it's shipp
   expect right.is_exclusive() == not is_shipped_early
 }
 
+// NOTES.md has this as an open question.
+test "goods that are shipped in the make-up period don't make it up if they were due before it" {
+  var right = warned_right()
+  right.order("A", "2026-01-10", 30)
+  right.on("2026-02-01")
+  right.ship("A1", "A", 30)
+  right.on("2026-03-12")
+  expect right.shipped() == [70, 30, 0] and not right.is_exclusive()
+}
+
+// NOTES.md has this as an open question.
+test "turning away goods that came a year late can cost the right that their shortage had kept" {
+  var right = new_right()
+  right.order("A", "2025-03-01", 100)
+  right.report_shortage("A", 100)
+  right.on("2026-06-01")
+  expect right.notify("2025-12-31") fails :no_shortfall
+  right.ship("A1", "A", 100)
+  right.take_back("A1", 100, :unwanted)
+  right.notify("2025-12-31")
+  right.on("2026-08-01")
+  expect right.standing() is :ended(lapse) and lapse.shortfall == 100
+}
+
+// NOTES.md has this as an open question.
+test "a make-up period's excess fills an old shortfall first, so the current period can be lost" {
+  var right = new_right()
+  right.record(:target(Target { through: date("2027-12-31"), amount: 100 }))
+  right.buy("first", 70)
+  right.on("2027-01-10")
+  right.notify("2025-12-31")
+  right.on("2027-02-01")
+  right.buy("the shortfall and all of this year's target", 130)
+  right.on("2028-01-10")
+  expect right.shortfalls() == [0, 0, 100, 0]
+  right.notify("2027-12-31")
+  right.on("2028-06-01")
+  expect not right.is_exclusive()
+}
+
 test "make-up goods that are sent back before the close don't count" {
   var right = warned_right()
   right.on("2026-02-01")
