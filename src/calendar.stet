@@ -96,12 +96,19 @@ pub fn Calendar.period_on(self, day: Date) -> Size {
 pub fn Calendar.period_for(self, day: Date) -> Size {
   claim result <= @targets.size
   claim every make_up in @make_ups {
-    if make_up.noticed < day <= make_up.last_day { result == make_up.period }
+    if @covers(make_up, day) { result == make_up.period }
   }
 
-  claim result == @period_on(day)
-    or any make_up in @make_ups { make_up.noticed < day <= make_up.last_day }
+  claim result == @period_on(day) or any make_up in @make_ups { @covers(make_up, day) }
 
   next = @make_ups.get(@make_ups.partition_point(make_up => make_up.last_day < day))
   if next is some(make_up) and make_up.noticed < day { make_up.period } else { @period_on(day) }
+}
+
+// Whether a notice covers a day. It reaches back from its make-up period's last day until it meets
+// a period or a make-up period that was over when it was given.
+pub spec fn Calendar.covers(self, make_up: MakeUp, day: Date) -> Bool {
+  day <= make_up.last_day
+    and not (any target in @targets { day <= target.through < make_up.noticed })
+    and not (any earlier in @make_ups { day <= earlier.last_day < make_up.noticed })
 }

@@ -41,8 +41,22 @@ pub data Clerk {
 
 pub fn Clerk.is_exclusive(self) -> Bool { @loss is none }
 
-fn Clerk.open_page(self) -> Int {
-  if @warning is some(warning) and @day > warning.day { warning.period } else { @current }
+fn Clerk.open_page(self) -> Int { @warning?.period else @current }
+
+// Moves all that's on the current period's page. What an earlier notice took is no longer there.
+fn Clerk.move_back(edit self, missed: Int) {
+  page = @pages[@current]
+  @pages[@current] = Page { target: page.target }
+  @pages[missed].shipped += page.shipped
+  @pages[missed].returned += page.returned
+  @pages[missed].unsupplied += page.unsupplied
+  for edit sent in @shipments {
+    if sent.period == @current { sent.period = missed }
+  }
+
+  for edit order in @orders {
+    if order.relieved == @current { order.relieved = missed }
+  }
 }
 
 // Returns what each period is short by, or a negative number if it has a surplus.
@@ -122,6 +136,7 @@ pub fn Clerk.enter(edit self, step: Step) -> Bool {
       if not @is_exclusive() or @warning is not none or period >= @current { return false }
       if @shortfalls()[period] == 0 { return false }
       @warning = Warning { period, day: @day }
+      @move_back(period)
     }
   }
 

@@ -185,6 +185,20 @@ pub fn Right.record(edit self, event: Event) fails Refusal {
     }
   }
 
+  // An order that's due in a make-up period counts for as much at the close if it's shipped on a
+  // day that the notice covers as if it never is. That holds in any calendar, so the notice may
+  // come later.
+  claim if succeeds and event is :shipment(shipment) {
+    due = (old @purchases).orders[shipment.order].due
+    every later: Calendar, period: Int, day: Date {
+      every make_up in later.make_ups {
+        if make_up.noticed < due <= make_up.last_day < day and later.covers(make_up, @today) {
+          @purchases.counted(later, period, day) == (old @purchases).counted(later, period, day)
+        }
+      }
+    }
+  }
+
   // An order counts in full once it has been due, though nothing is shipped.
   claim if succeeds and event is :order(order) {
     every period: Int, day: Date {
