@@ -19,8 +19,12 @@ command line or any line of the journal is wrong.
 - A return comes off the period that its shipment counted toward. Defective goods lower that
   period's target by as much.
 - A surplus carries forward to the next period. A shortfall doesn't.
-- A notice for a period that ended short starts a make-up period on the next day. Whatever would
-  count in those days counts toward the missed period, and any excess is its surplus.
+- A notice for a period that ended short starts a make-up period on the next day. The notice covers
+  those days, and reaches back to the first day of the period that it's given in, whether or not
+  that has a target yet. It never takes a day that an earlier notice covers.
+- From the notice on, whatever would count on a day that it covers counts toward the missed period,
+  and any excess is its surplus. The shortfall is judged before the notice reaches back, so it may
+  leave 0.00 to make up at once. Figures for dates before the notice don't change.
 - If the missed period is still short after the make-up period's last day, exclusivity ends.
 
 [NOTES.md](NOTES.md) has the finer points, and the questions to check against your contracts.
@@ -74,13 +78,17 @@ Proved of the library, from `Book` down, for every call that returns:
   Nobody loses a right over a period whose whole target is met by the shipments and unfilled orders
   that count toward it.
 - **Making up.** The amount left to make up is the missed period's shortfall, and waiting never adds
-  to it. An ended right shows the shortfall that it closed with.
+  to it. An ended right shows the shortfall that it closed with. An order that's due in a make-up
+  period counts for as much at the close if it's shipped on a day that the notice covers, before or
+  after the notice, as if it never is.
+- **Notices.** A notice moves just the days that it covers, to the missed period. It never adds to
+  the shortfall of a period that was over when it was given.
 - **Entries.** An entry is accepted just when it can be true, as `Right.accepts` in src/right.stet
   spells out, or is a new grant of a territory that nobody holds. It then reaches its own right and
   no other. A refused entry changes nothing, and the passing of time drops no right or entry.
-- **Shipments.** A shipment adds to the shipments of exactly one period, and no later entry moves
-  it. The periods add up to all that was shipped. However early or late it is, the same goods don't
-  also lower the target of the period that they were due in.
+- **Shipments.** A shipment adds to the shipments of exactly one period. Only a notice moves it,
+  whole and at most once. The periods add up to all that was shipped. However early or late it is,
+  the same goods don't also lower the target of the period that they were due in.
 - **Unsupplied orders.** An order lowers a target by its whole amount from the day after it's due,
   though nothing is shipped. Whether the exporter ships it on the due date, late, never or with
   defects changes no shortfall from then on. What is short or overdue can't be canceled.

@@ -7,8 +7,8 @@ pub data Target { through: Date, amount: Quota }
 
 pub type Days = Int where it >= 1, "must be at least 1"
 
-// The chance to make up one period's shortfall. It begins the day after the notice, so that the
-// order of one day's entries doesn't decide where a shipment counts.
+// The chance to make up one period's shortfall. It begins the day after the notice, but the
+// notice also covers earlier days, as `Calendar.covers` says.
 pub data MakeUp { period: Size, noticed: Date, last_day: Date } where noticed < last_day
 
 // Periods are numbered from 0, and each begins the day after the one before it. One more follows
@@ -31,9 +31,20 @@ pub type Calendar {
     every earlier in 0..later { @make_ups[earlier].last_day < @make_ups[later].noticed }
   }
 
+  // A day that a notice has taken never moves again.
+  claim every method {
+    every day: Date {
+      was = (old self).period_for(day)
+      was == (old self).period_on(day) or @period_for(day) == was
+    }
+  }
+
 internal fn Calendar.new() -> Calendar { Calendar {} }
 
 internal fn Calendar.add_target(edit self, today: Date, target: Target) {
+  // Otherwise the new period could end among the days that a notice reaches back to.
+  proved require every make_up in @make_ups { make_up.noticed <= today }
+
   claim if fails { self == old self } else { @targets == old @targets + [target] }
 
   // What has been counted stays in its period.
@@ -53,10 +64,8 @@ internal fn Calendar.add_target(edit self, today: Date, target: Target) {
 internal fn Calendar.add_make_up(edit self, today: Date, period: Size, days: Days) {
   require period < @targets.size
   claim if fails { self == old self }
-
-  // What has been counted stays in its period.
-  claim every day: Date {
-    if day <= today { @period_for(day) == (old self).period_for(day) }
+  claim if succeeds {
+    @make_ups.last() is some(make_up) and @has_moved_days_for(make_up, old self)
   }
 
   if today <= @targets[period].through { fail Refusal.period_not_over }
@@ -91,8 +100,8 @@ pub fn Calendar.period_on(self, day: Date) -> Size {
   @targets.partition_point(target => target.through < day)
 }
 
-// Returns the period that a day's purchases count toward. In a make-up period that's the missed
-// one, even once it has been made up. The excess comes forward again as its surplus.
+// Returns the period that a day's purchases count toward. If a notice covers the day, that's the
+// missed one, even once it has been made up. The excess comes forward again as its surplus.
 pub fn Calendar.period_for(self, day: Date) -> Size {
   claim result <= @targets.size
   claim every make_up in @make_ups {
@@ -101,8 +110,11 @@ pub fn Calendar.period_for(self, day: Date) -> Size {
 
   claim result == @period_on(day) or any make_up in @make_ups { @covers(make_up, day) }
 
-  next = @make_ups.get(@make_ups.partition_point(make_up => make_up.last_day < day))
-  if next is some(make_up) and make_up.noticed < day { make_up.period } else { @period_on(day) }
+  period = @period_on(day)
+  next =
+    @make_ups.get(@make_ups.partition_point(make_up => make_up.last_day < day)) else return period
+  was_over_at_notice = @targets.get(period) is some(target) and target.through < next.noticed
+  if was_over_at_notice { period } else { next.period }
 }
 
 // Whether a notice covers a day. It reaches back from its make-up period's last day until it meets
@@ -111,4 +123,11 @@ pub spec fn Calendar.covers(self, make_up: MakeUp, day: Date) -> Bool {
   day <= make_up.last_day
     and not (any target in @targets { day <= target.through < make_up.noticed })
     and not (any earlier in @make_ups { day <= earlier.last_day < make_up.noticed })
+}
+
+// Whether a new notice has moved the days that it covers to the missed period, and no others.
+pub spec fn Calendar.has_moved_days_for(self, make_up: MakeUp, was: Calendar) -> Bool {
+  every day: Date {
+    @period_for(day) == if was.covers(make_up, day) { make_up.period } else { was.period_for(day) }
+  }
 }

@@ -140,20 +140,31 @@ pub fn Right.record(edit self, event: Event) fails Refusal {
   // An accepted entry is kept as it was made.
   claim if succeeds { @has_kept(event, old self) }
 
-  // Whatever has been counted stays in its period.
-  claim every day: Date {
-    if day <= @today { @calendar.period_for(day) == (old @calendar).period_for(day) }
+  // Only a notice moves what has been counted.
+  claim if event is not :notice(_) {
+    every day: Date {
+      if day <= @today { @calendar.period_for(day) == (old @calendar).period_for(day) }
+    }
   }
 
-  claim if event is not :shipment(_) {
+  claim if event is not :shipment(_) | :notice(_) {
     every period: Int { @shipped_toward(period) == (old self).shipped_toward(period) }
   }
 
-  claim if event is :target(_) | :notice(_) {
+  claim if event is :target(_) {
     every period: Int {
       @counted(period, @today) == (old self).counted(period, @today)
     }
   }
+
+  // A notice moves just the days that it covers.
+  claim if succeeds and event is :notice(_) {
+    @calendar.make_ups.last() is some(make_up)
+      and @calendar.has_moved_days_for(make_up, old @calendar)
+  }
+
+  // It never adds to the shortfall of a period that's over, then or as of any other day.
+  claim if event is :notice(_) { @has_spared_the_past_of(old self) }
 
   // Only a notice starts a make-up period, and only for a period that's short.
   claim if @calendar.make_ups != old @calendar.make_ups {
@@ -267,14 +278,19 @@ pub fn Right.record(edit self, event: Event) fails Refusal {
     :notice(notice) => @give_notice(notice)
   }
 
-  proof purchases.same_past_same_totals(@purchases, @calendar, old @calendar, @today)
+  if event is not :notice(_) {
+    proof purchases.same_past_same_totals(@purchases, @calendar, old @calendar, @today)
+  }
 }
 
 fn Right.give_notice(edit self, notice: Notice) {
   claim succeeds == (old self).accepts_notice(notice)
-  claim every day: Date {
-    if day <= @today { @calendar.period_for(day) == (old @calendar).period_for(day) }
+  claim if succeeds {
+    @calendar.make_ups.last() is some(make_up)
+      and @calendar.has_moved_days_for(make_up, old @calendar)
   }
+
+  claim @has_spared_the_past_of(old self)
 
   if not @is_exclusive() { fail Refusal.not_exclusive }
   period = @calendar.targets.find_where(target => target.through == notice.period_through)
@@ -282,6 +298,11 @@ fn Right.give_notice(edit self, notice: Notice) {
   if @measures()[period].shortfall() == 0 { fail Refusal.no_shortfall }
 
   @calendar.add_make_up(@today, period, @grant.make_up_days)
+  prove every over: Int, day: Date {
+    if over < @calendar.period_on(@today) { (old self).balance(over, day) <= @balance(over, day) }
+  } by {
+    keeping_days_keeps_the_balance(old self, self, over, day)
+  }
 }
 
 pub fn Right.standing(self) -> Standing {
@@ -393,6 +414,15 @@ spec fn Right.balance(self, period: Int, day: Date) -> Money {
   carried_in + @counted(period, day) - target
 }
 
+// Whether every period that was over in `was` stands at least as well as it did there.
+spec fn Right.has_spared_the_past_of(self, was: Right) -> Bool {
+  every period: Int, day: Date {
+    if period < was.calendar.period_on(was.today) {
+      was.balance(period, day) <= @balance(period, day)
+    }
+  }
+}
+
 // Whether an event can be true today.
 pub spec fn Right.accepts(self, event: Event) -> Bool {
   orders = @purchases.orders
@@ -486,4 +516,19 @@ pub proof fn waiting_adds_no_shortfall(right: Right, period: Size, day: Date) {
   prove every at: Int { right.counted(at, right.today) <= right.counted(at, day) }
 
   measure.larger_totals_carry_more(right.measures_on(right.today), right.measures_on(day), period)
+}
+
+// A period stands no worse in another calendar, if neither it nor an earlier one loses a day there.
+proof fn keeping_days_keeps_the_balance(was: Right, now: Right, period: Int, day: Date) {
+  require identical(was.purchases, now.purchases), was.calendar.targets == now.calendar.targets
+  require every each: Date {
+    was.calendar.period_for(each) > period
+      or now.calendar.period_for(each) == was.calendar.period_for(each)
+  }
+
+  claim was.balance(period, day) <= now.balance(period, day)
+
+  prove was.counted(period, day) <= now.counted(period, day)
+
+  if period > 0 { keeping_days_keeps_the_balance(was, now, period - 1, day) }
 }

@@ -229,10 +229,10 @@ test "a make-up shipment counts toward the missed period, and only its excess co
   right.buy("A", 50)
   right.on("2026-03-12")
   expect right.standing() == :exclusive
-  expect right.shipped() == [120, 5, 0] and right.shortfalls() == [0, 75, 0]
+  expect right.shipped() == [125, 0, 0] and right.shortfalls() == [0, 75, 0]
 }
 
-test "a notice doesn't move what was shipped or overdue before it" {
+test "a notice moves what was shipped or overdue earlier in the period that it's given in" {
   var right = new_right()
   right.on("2026-01-05")
   right.order("A", "2026-01-09", 50)
@@ -241,7 +241,20 @@ test "a notice doesn't move what was shipped or overdue before it" {
   right.notify("2025-12-31")
   right.on("2026-02-01")
   right.ship("A2", "A", 5)
-  expect right.shipped() == [0, 25, 0] and right.unsupplied() == [0, 25, 0]
+  expect right.shipped() == [25, 0, 0] and right.unsupplied() == [25, 0, 0]
+}
+
+test "a notice reaches back in a period with no target, and a later target moves nothing" {
+  var right = new_right()
+  right.on("2026-12-31")
+  right.buy("A", 1)
+  right.on("2027-01-01")
+  right.buy("B", 2)
+  right.on("2028-06-01")
+  right.notify("2025-12-31")
+  expect right.shipped() == [2, 1, 0]
+  right.record(:target(Target { through: date("2028-06-01"), amount: 100 }))
+  expect right.shipped() == [2, 1, 0, 0]
 }
 
 test "an unfilled make-up order saves the right, if it was due in time" {
@@ -252,24 +265,36 @@ test "an unfilled make-up order saves the right, if it was due in time" {
   expect right.is_exclusive() == is_in_time
 }
 
-// NOTES.md has this as an open question.
-test "an order that's due in the make-up period doesn't make it up if it's shipped before that" {
+test "an order that's due in the make-up period makes it up if it's shipped on the notice's day" {
   is_shipped_early = each(true, false)
   var right = warned_right()
   right.order("A", "2026-02-01", 30)
   if is_shipped_early { right.ship("A1", "A", 30) }
   right.on("2026-03-12")
-  expect right.is_exclusive() == not is_shipped_early
+  expect right.is_exclusive()
 }
 
-// NOTES.md has this as an open question.
-test "goods that are shipped in the make-up period don't make it up if they were due before it" {
+test "late goods make up a shortfall if they were due on a day that the notice reaches back to" {
   var right = warned_right()
   right.order("A", "2026-01-10", 30)
   right.on("2026-02-01")
   right.ship("A1", "A", 30)
   right.on("2026-03-12")
-  expect right.shipped() == [70, 30, 0] and not right.is_exclusive()
+  expect right.shipped() == [100, 0, 0] and right.is_exclusive()
+}
+
+test "goods make nothing up if they're due or shipped before the days that the notice covers" {
+  is_shipped_early = each(true, false)
+  var right = new_right()
+  right.on("2026-12-31")
+  right.order("A", if is_shipped_early { "2027-02-01" } else { "2026-12-31" }, 100)
+  if is_shipped_early { right.ship("A1", "A", 100) }
+  right.on("2027-01-10")
+  right.notify("2025-12-31")
+  right.on("2027-02-01")
+  if not is_shipped_early { right.ship("A1", "A", 100) }
+  right.on("2027-03-12")
+  expect right.shipped() == [0, 100, 0] and not right.is_exclusive()
 }
 
 // NOTES.md has this as an open question.
