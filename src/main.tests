@@ -312,3 +312,40 @@ test "a notice is refused if an earlier one reached back and filled its shortfal
     }
   })
 }
+
+test "goods that are turned away for coming a year late keep their relief" with scenarios {
+  journal: List<Text> = [
+    entries.order("2025-10-01", "A", due: "2025-11-01", amount: 20),
+    entries.shipment("2026-11-01", "A1", "A", 20),
+    entries.goods_return("2026-11-05", "A1", 20, each("unwanted", "defective")),
+  ]
+  with_entries(journal, () => {
+    expect figures_on("2026-11-05", :shortfall) == "0 100 100"
+    expect figures_on("2026-11-05", :shipped) == "100 0 0"
+    expect figures_on("2026-11-05", :returned) == "20 0 0"
+    expect figures_on("2026-11-05", :unsupplied) == "20 0 0"
+  })
+
+  with_entries(journal + [entries.notice("2026-11-10", 2025)], () => {
+    expect run_command("report journal 2026-11-10") == CommandResult {
+      exit_code: 2,
+      stderr: "exclusivity: line 10: the period has no shortfall to give notice of\n",
+    }
+  })
+}
+
+test "each shipment of an order is late or on time by its own date" with scenarios {
+  journal = [
+    entries.order("2025-10-01", "A", due: "2025-11-01", amount: 20),
+    entries.shipment("2025-11-01", "A1", "A", 12),
+    entries.shipment("2025-11-02", "A2", "A", 8),
+    entries.goods_return("2025-11-20", "A1", 12, "unwanted"),
+    entries.goods_return("2025-11-20", "A2", 8, "unwanted"),
+  ]
+  with_entries(journal, () => {
+    expect figures_on("2026-01-01", :shortfall) == "12 100 100"
+    expect figures_on("2026-01-01", :shipped) == "100 0 0"
+    expect figures_on("2026-01-01", :returned) == "20 0 0"
+    expect figures_on("2026-01-01", :unsupplied) == "8 0 0"
+  })
+}
