@@ -23,7 +23,7 @@ pub type Step =
 
 pub data Page { target: Int = 0, shipped: Int = 0, returned: Int = 0, unsupplied: Int = 0 }
 pub data Owed { due: Int, open: Int, short: Int = 0, relieved: Int? = none }
-pub data Sent { period: Int, kept: Int }
+pub data Sent { period: Int, kept: Int, is_late: Bool }
 pub data Warning { period: Int, day: Int }
 pub data Loss { warning: Warning, shortfall: Int }
 
@@ -112,7 +112,7 @@ pub fn Clerk.enter(edit self, step: Step) -> Bool {
       order.open = max(order.open - amount, 0)
       if order.relieved is not none { @pages[period].unsupplied -= amount }
       @pages[period].shipped += amount
-      @shipments.push(Sent { period, kept: amount })
+      @shipments.push(Sent { period, kept: amount, is_late: order.relieved is not none })
     }
     :shortage(at, amount) => {
       edit order = @orders.get(at) else return false
@@ -130,7 +130,7 @@ pub fn Clerk.enter(edit self, step: Step) -> Bool {
       if amount > sent.kept { return false }
       sent.kept -= amount
       @pages[sent.period].returned += amount
-      if is_defective { @pages[sent.period].unsupplied += amount }
+      if is_defective or sent.is_late { @pages[sent.period].unsupplied += amount }
     }
     :notice(period) => {
       if not @is_exclusive() or @warning is not none or period >= @current { return false }

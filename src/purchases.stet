@@ -24,6 +24,7 @@ pub fn Order.open(self) -> Money { @unshipped() - @short }
 // earned there, so the same goods can't lower one period's target and then fill the next one's.
 pub data Shipment {
   counts_on: Date,
+  is_late: Bool,  // It was shipped after its order's due date.
   amount: Amount,
   returned: Money = 0,
   defective: Money = 0,  // The part of `returned` that was the exporter's fault.
@@ -60,7 +61,7 @@ pub type Purchases {
     }
   }
 
-  // No order or shipment is dropped, or changes its date or its amount.
+  // No order or shipment is dropped, or changes its date, its lateness or its amount.
   claim every method {
     every id, was in old @orders {
       @orders.get(id) is some(now) and now.due == was.due and now.amount == was.amount
@@ -70,6 +71,7 @@ pub type Purchases {
     every id, was in old @shipments {
       @shipments.get(id) is some(now)
         and now.counts_on == was.counts_on
+        and now.is_late == was.is_late
         and now.amount == was.amount
     }
   }
@@ -121,7 +123,7 @@ internal fn Purchases.ship(edit self, today: Date, id: Str, order_id: Str, amoun
 
   order.shipped += amount
   order.short = min(order.short, order.unshipped())  // Stock that comes in can fill a shortage.
-  @shipments[id] = Shipment { counts_on: min(today, order.due), amount }
+  @shipments[id] = Shipment { counts_on: min(today, order.due), is_late: order.due < today, amount }
 }
 
 internal fn Purchases.report_shortage(edit self, order_id: Str, amount: Amount) {

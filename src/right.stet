@@ -232,6 +232,7 @@ pub fn Right.record(edit self, event: Event) fails Refusal {
   }
 
   // Whether the exporter ships on the due date, late, never or with defects makes no difference.
+  // Nor does sending back goods that came late.
   claim every period: Int, day: Date {
     if (old self).is_up_to_exporter(event, day) {
       @calendar == old @calendar and @counted(period, day) == (old self).counted(period, day)
@@ -469,8 +470,11 @@ spec fn Right.has_kept(self, event: Event, was: Right) -> Bool {
       and @calendar.make_ups == was.calendar.make_ups + [make_up]
     :order(order) => orders.get(order.id) == Order { due: order.due, amount: order.amount }
     :shipment(shipment) => orders.get(shipment.order) is some(order)
-      and @purchases.shipments.get(shipment.id)
-        == Shipment { counts_on: min(@today, order.due), amount: shipment.amount }
+      and @purchases.shipments.get(shipment.id) == Shipment {
+        counts_on: min(@today, order.due),
+        is_late: @today > order.due,
+        amount: shipment.amount,
+      }
     :shortage(part) => orders.get(part.order) is some(now)
       and was.purchases.orders.get(part.order) is some(before)
       and now.short == before.short + part.amount
@@ -489,6 +493,7 @@ spec fn Right.is_up_to_exporter(self, event: Event, day: Date) -> Bool {
   match event {
     :shortage(_) => true
     :goods_return(goods) => goods.reason is :defective
+      or (@purchases.shipments.get(goods.shipment) is some(shipment) and shipment.is_late)
     :shipment(shipment) => @purchases.orders.get(shipment.order) is some(order)
       and order.due <= @today
       and order.due < day
