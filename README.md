@@ -16,8 +16,9 @@ command line or any line of the journal is wrong.
 - A shipment counts toward the period that it's shipped in.
 - What's left of an order after its due date lowers the target of the period that it was due in. If
   it's shipped later, it counts toward that same period, in place of the relief.
-- A return comes off the period that its shipment counted toward. Defective goods lower that
-  period's target by as much.
+- A return comes off the period that its shipment counted toward. If the goods were defective or
+  late, or both, it lowers that period's target by as much, and shows under both Returned and
+  Unsupplied. A shipment is late if its own date is after its order's due date.
 - A surplus carries forward to the next period. A shortfall doesn't.
 - A notice for a period that ended short starts a make-up period on the next day. The notice covers
   those days, and reaches back to the first day of the period that it's given in, whether or not
@@ -92,16 +93,16 @@ Proved of the library, from `Book` down, for every call that returns:
 - **Unsupplied orders.** An order lowers a target by its whole amount from the day after it's due,
   though nothing is shipped. Whether the exporter ships it on the due date, late, never or with
   defects changes no shortfall from then on. What is short or overdue can't be canceled.
-- **Returns and cancellations.** An unwanted return takes just its amount off the period that its
-  shipment counted toward. A cancellation takes just its amount off the relief in the period that
-  its order was due in. Any other period changes only by the surplus that it's carried.
+- **Returns and cancellations.** Sending back goods that came late changes no shortfall, whatever
+  the reason. Any other unwanted return takes just its amount off the period that its shipment
+  counts toward. A cancellation takes just its amount off the relief in the period that its order
+  was due in. Any other period changes only by the surplus that it's carried.
 - **Surpluses.** Each period starts with exactly the surplus of the one before.
 - **Appointments.** No territory is exclusive under two rights, and an appointment is blocked just
   when one holds it. The answer names that right, or else the last one to be granted the territory.
 
 Where the proofs stop:
 - They don't say that shipping early is harmless, and it isn't always: see question 6 in NOTES.md.
-  Nor is it always harmless to turn late goods away (question 7).
 - They don't say that buying a period's target within its dates meets it. What's bought in a make-up
   period counts toward the missed one, and its excess may not come back (question 8).
 - They begin at `Book`. Reading the journal, putting it in date order, stopping at the date that's

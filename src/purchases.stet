@@ -27,7 +27,12 @@ pub data Shipment {
   is_late: Bool,  // It was shipped after its order's due date.
   amount: Amount,
   returned: Money = 0,
-  defective: Money = 0,  // The part of `returned` that was the exporter's fault.
+  defective: Money = 0,  // The part of `returned` that came back as defective.
+}
+
+// Returns the part of `returned` that was the exporter's fault, and so lowers the target.
+pub fn Shipment.unsupplied(self) -> Money {
+  if @is_late { @returned } else { @defective }
 }
 
 pub type ReturnReason = unwanted | defective
@@ -160,10 +165,10 @@ internal fn Purchases.cancel(edit self, today: Date, order_id: Str, amount: Amou
 internal fn Purchases.take_back(edit self, shipment_id: Str, amount: Amount, reason: ReturnReason) {
   claim if fails { identical(self, old self) }
   claim if succeeds {
-    counts_on = (old @shipments)[shipment_id].counts_on
+    was = (old @shipments)[shipment_id]
     every calendar: Calendar, period: Int, day: Date {
-      lost: Money = if period == calendar.period_for(counts_on) { amount } else { 0 }
-      relief: Money = if reason is :defective { lost } else { 0 }
+      lost: Money = if period == calendar.period_for(was.counts_on) { amount } else { 0 }
+      relief: Money = if reason is :defective or was.is_late { lost } else { 0 }
       @unsupplied_in(calendar, period, day)
           == (old self).unsupplied_in(calendar, period, day) + relief
         and @counted(calendar, period, day)
@@ -201,7 +206,7 @@ internal fn Purchases.credits(self, calendar: Calendar, today: Date) -> List<Cre
       period: calendar.period_for(shipment.counts_on),
       shipped: shipment.amount,
       returned: shipment.returned,
-      unsupplied: shipment.defective,
+      unsupplied: shipment.unsupplied(),
     }
   })
 
@@ -235,10 +240,11 @@ pub spec fn Purchases.shipped_toward(self, calendar: Calendar, period: Int) -> M
   })
 }
 
-// What lowers a period's target as of a day: defective goods, and what's left of overdue orders.
+// What lowers a period's target as of a day: returns of defective or late goods, and what's left of
+// overdue orders.
 pub spec fn Purchases.unsupplied_in(self, calendar: Calendar, period: Int, day: Date) -> Money {
   @shipments.values().sum(shipment => {
-    if calendar.period_for(shipment.counts_on) == period { shipment.defective } else { 0 }
+    if calendar.period_for(shipment.counts_on) == period { shipment.unsupplied() } else { 0 }
   }) + @orders.values().sum(order => order.counted(calendar, period, day))
 }
 
@@ -249,7 +255,7 @@ pub spec fn Purchases.counted(self, calendar: Calendar, period: Int, day: Date) 
 }
 
 pub spec fn Shipment.counted(self, calendar: Calendar, period: Int) -> Money {
-  if calendar.period_for(@counts_on) == period { @amount - @returned + @defective } else { 0 }
+  if calendar.period_for(@counts_on) == period { @amount - @returned + @unsupplied() } else { 0 }
 }
 
 // How much a part of an order lowers a period's target as of a day, if it's never shipped.

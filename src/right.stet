@@ -256,13 +256,14 @@ pub fn Right.record(edit self, event: Event) fails Refusal {
     }
   }
 
-  // A return changes only its shipment's period. Unwanted goods cost the distributor their amount,
-  // and defective ones lower the target by as much.
+  // A return changes only its shipment's period. It costs the distributor its amount, but goods
+  // that were defective or late lower the target by as much.
   claim if succeeds and event is :goods_return(goods) {
-    counted_toward = @calendar.period_for((old @purchases).shipments[goods.shipment].counts_on)
+    shipment = (old @purchases).shipments[goods.shipment]
+    counted_toward = @calendar.period_for(shipment.counts_on)
     every period: Int, day: Date {
       amount: Money = if period == counted_toward { goods.amount } else { 0 }
-      relief: Money = if goods.reason is :defective { amount } else { 0 }
+      relief: Money = if goods.reason is :defective or shipment.is_late { amount } else { 0 }
       @unsupplied_in(period, day) == (old self).unsupplied_in(period, day) + relief
         and @counted(period, day) == (old self).counted(period, day) - amount + relief
     }

@@ -150,14 +150,14 @@ test "a cancellation costs the period that its order was due in, and not the one
   expect right.unsupplied() == [0, 60, 0] and right.shortfalls() == [100, 40, 0]
 }
 
-test "a return of late goods comes off the period that they were due in" {
+test "a return of late goods comes off the period that they were due in, and lowers its target" {
   var right = new_right()
   right.order("A", "2025-12-20", 100)
   right.on("2026-02-01")
   right.ship("A1", "A", 100)
   right.take_back("A1", 30, :unwanted)
   expect right.measures().map(each => each.returned) == [30, 0, 0]
-  expect right.shortfalls() == [30, 100, 0]
+  expect right.unsupplied() == [30, 0, 0] and right.shortfalls() == [0, 100, 0]
 }
 
 test "goods that are short or overdue can't be canceled against the distributor" {
@@ -297,8 +297,7 @@ test "goods make nothing up if they're due or shipped before the days that the n
   expect right.shipped() == [0, 100, 0] and not right.is_exclusive()
 }
 
-// NOTES.md has this as an open question.
-test "turning away goods that came a year late can cost the right that their shortage had kept" {
+test "turning away goods that came a year late can't cost the right that their shortage had kept" {
   var right = new_right()
   right.order("A", "2025-03-01", 100)
   right.report_shortage("A", 100)
@@ -306,9 +305,9 @@ test "turning away goods that came a year late can cost the right that their sho
   expect right.notify("2025-12-31") fails :no_shortfall
   right.ship("A1", "A", 100)
   right.take_back("A1", 100, :unwanted)
-  right.notify("2025-12-31")
+  expect right.notify("2025-12-31") fails :no_shortfall
   right.on("2026-08-01")
-  expect right.standing() is :ended(lapse) and lapse.shortfall == 100
+  expect right.standing() == :exclusive
 }
 
 // NOTES.md has this as an open question.
