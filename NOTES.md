@@ -1,49 +1,25 @@
 # Notes
 
 ## Open questions
-SPEC.md is a short brief, so these were decided here. Check them against the real contracts. Numbers
-3, 6, 7 and 8 can cost a distributor its right, and 9 can let a second one in.
-
-1. **Does an unfilled order lower the target only if a shortage was entered?** Here it always does,
-   once its due date has passed, so that a forgotten entry can't cost a distributor its right. An
-   order that fell through by the distributor's own doing has to be entered as a cancellation.
-2. **How far does a surplus carry?** Here all of it carries forward until it's used up, with no cap
-   and no expiry, and never backward. Unsupplied orders add to it as if they had been shipped.
-3. **Is an order enough to make up a shortfall?** Here the earlier of its shipment and its due date
-   has to fall within the make-up period. Goods that were due before it make nothing up, even if
-   they're shipped in it. Nor does an unfilled order that's due after it, even if its shortage is
-   reported in it. So enter the due date that the contract gives the distributor, and not a later
-   one that suits the exporter. The alternative is to count an order on the day that it's placed.
-4. **How late may a notice be given?** Here at any time after its period, while that is still short.
-5. **What becomes of a distributor whose exclusivity has ended?** Here its purchases are still
-   measured, and the territory may be granted again, to anyone. Whether its contract allows a new
-   exclusive grant is left to the sales team.
-6. **Should an early shipment be able to hurt a distributor?** Here it counts on the day that it's
-   shipped, and not where it was due. So an order that's due in a make-up period, but shipped on or
-   before the day of the notice, counts toward the current period and makes nothing up, even if it
-   comes back defective. Had it never been shipped, it would have saved the right. Likewise, goods
-   that are shipped into a period that's short anyway leave nothing for the one they were due in.
-   The alternative is to count every shipment on its due date. The exporter's timing would then
-   never matter, but goods shipped in a make-up period and due after it would make nothing up.
-7. **May a distributor turn away goods that come late?** Here an overdue order can be shipped at any
-   time, and can't be closed. If the goods then come back as unwanted, the relief is gone, and the
-   period that they were due in can be given notice of. Entering them as defective keeps the
-   relief. The alternative is that late goods keep their relief whatever the reason for the return.
-8. **Where does a make-up period's excess go?** Here it goes to the period after the missed one,
-   even if that's over and was never given notice of. So a distributor who is warned in 2027 about
-   2025, and at once buys the shortfall and all of 2027's target, can see that fill a shortfall of
-   2026, and lose its right over 2027. The alternative is that the excess stays in the current period.
-9. **Is there a fixed list of product lines?** Here any name is accepted, so a typo, a missing accent,
-   another middle dot or a look-alike letter makes a new territory. `may-appoint` then says yes with
-   a warning, and a grant is accepted with none. The alternative is to refuse names that aren't listed.
+1. **Should a notice for an older period be able to take what the current one has already bought?**
+   Here it can, since "a period that's over" in rule 7 is read as over on the day of the notice. Say
+   that 2025 and 2026 are both short, and a distributor has bought all of 2027's target when it's
+   warned about 2025. The notice takes those purchases, and their excess fills 2026 first. So 2027
+   can end short, and a further notice can end the right. An old journal can lose a right this way
+   with no line refused. The alternative is to reach back only from the period after the missed one.
 
 ## Rules that must always hold
 1. I lose my exclusivity only after a notice, and a make-up period that closes with a shortfall.
-2. Each shipment counts toward exactly one period's target.
+2. On any date, each shipment counts toward exactly one period's target. Only a notice moves it,
+   whole and at most once.
 3. An order that the exporter failed to supply never counts against me.
 4. My surplus is neither lost nor counted twice.
 5. Nobody else is appointed in my country and product line while my right is exclusive.
 6. An entry that's refused changes nothing.
+7. A notice never adds to the shortfall of a period that's over.
+8. An order that's due in my make-up period makes up as much if it's shipped on any day that the
+   notice covers as if it's never shipped.
+9. Sending back goods that came late never adds to any shortfall of mine.
 
 ## Other rules
 - An answer for a date includes that date's entries. A due date or a make-up period's last day has
@@ -62,11 +38,19 @@ SPEC.md is a short brief, so these were decided here. Check them against the rea
   are entered in that order, each dated no later than its period's last day.
 - Exclusivity doesn't expire with the last target. Later purchases count toward the next one.
 - A shortage lowers the target when its order is past due, and not before. It can still be shipped.
-- A cancellation can't be dated after its order's due date.
-- Defective goods don't reopen their order, so a free replacement isn't entered as a shipment.
+- An overdue order lowers the target whether or not a shortage was entered. One that fell through by
+  the distributor's own doing has to be entered as a cancellation.
+- A cancellation can't be dated after its order's due date. An overdue order can be shipped at any
+  time, and can't be closed.
+- Returned goods don't reopen their order, so a free replacement isn't entered as a shipment.
+- A surplus carries forward until it's used up, with no cap and no expiry, and never backward.
+  Unsupplied orders add to it as if they had been shipped.
+- A notice may be given at any time after its period, while that is still short.
 - A right has one make-up period at a time, and it runs to its last day even if it's made up early.
 - A return during a make-up period can raise the shortfall above what it was at the notice. One that
   reopens a shortfall after the close ends nothing without a new notice.
+- Once a right has ended, its purchases are still measured, and its territory may be granted again,
+  to anyone. Whether a contract allows that is left to the sales team.
 - If a backdated entry removes the shortfall that a notice was for, the journal is refused at the
   notice's line until that line is removed. If it saves a right whose territory was granted again,
-  the journal is refused at that grant.
+  the journal is refused at that grant. The same goes for a journal written under earlier rules.

@@ -28,7 +28,20 @@ command line or any line of the journal is wrong.
   leave 0.00 to make up at once. Figures for dates before the notice don't change.
 - If the missed period is still short after the make-up period's last day, exclusivity ends.
 
-[NOTES.md](NOTES.md) has the finer points, and the questions to check against your contracts.
+[NOTES.md](NOTES.md) has the finer points.
+
+## Four limits
+1. **An order that's due after the make-up period helps only if it's shipped by the last day.**
+   Reporting it short doesn't help, since the exporter isn't late yet. So enter the due date that
+   the contract gives the distributor, and not a later one that suits the exporter.
+2. **Goods that are shipped early count on the day that they're shipped,** even in a period before
+   the one that they're due in. If that earlier period is short anyway, nothing comes forward.
+3. **A make-up period's excess goes to the period after the missed one.** If that one is short, the
+   distributor owes it too. So after a notice in 2027 about 2025, what's bought from the start of
+   2027 to the close fills 2025 and then 2026, and only the rest comes back to 2027.
+4. **There's no fixed list of product lines, so a typo makes a new territory.** So does a missing
+   accent or a look-alike letter. `may-appoint` then says yes with a warning, and a grant is
+   accepted with none.
 
 ## The journal
 Each line is a JSON object with a `date`, the id of a `right`, a `type`, and that type's fields. See
@@ -102,9 +115,10 @@ Proved of the library, from `Book` down, for every call that returns:
   when one holds it. The answer names that right, or else the last one to be granted the territory.
 
 Where the proofs stop:
-- They don't say that shipping early is harmless, and it isn't always: see question 6 in NOTES.md.
-- They don't say that buying a period's target within its dates meets it. What's bought in a make-up
-  period counts toward the missed one, and its excess may not come back (question 8).
+- They don't say that shipping early is harmless before the days that a notice covers, and it isn't
+  always (the second limit above).
+- They don't say that buying a period's target within its dates meets it. What's bought on a day
+  that a notice covers counts toward the missed period, and its excess may not come back (the third).
 - They begin at `Book`. Reading the journal, putting it in date order, stopping at the date that's
   asked for, and all that the command prints or exits with are only tested.
 - Which spellings are the same product line is only tested, as are which countries and product lines

@@ -310,7 +310,6 @@ test "turning away goods that came a year late can't cost the right that their s
   expect right.standing() == :exclusive
 }
 
-// NOTES.md has this as an open question.
 test "a make-up period's excess fills an old shortfall first, so the current period can be lost" {
   var right = new_right()
   right.record(:target(Target { through: date("2027-12-31"), amount: 100 }))
@@ -324,6 +323,19 @@ test "a make-up period's excess fills an old shortfall first, so the current per
   right.notify("2027-12-31")
   right.on("2028-06-01")
   expect not right.is_exclusive()
+}
+
+// NOTES.md has this as an open question.
+test "a notice for an older period takes a target that the current one had already met" {
+  var right = new_right()
+  right.record(:target(Target { through: date("2027-12-31"), amount: 100 }))
+  right.buy("first", 70)
+  right.on("2027-02-01")
+  right.buy("all of this year's target", 100)
+  right.on("2027-06-01")
+  expect right.shortfalls() == [30, 100, 0, 0]
+  right.notify("2025-12-31")
+  expect right.shortfalls() == [0, 30, 100, 0]
 }
 
 test "make-up goods that are sent back before the close don't count" {
