@@ -110,9 +110,12 @@ pub fn Calendar.period_for(self, day: Date) -> Size {
 
   claim result == @period_on(day) or any make_up in @make_ups { @covers(make_up, day) }
 
+  // Only the next make-up period to close can cover the day.
+  next = @make_ups.get(@make_ups.partition_point(make_up => make_up.last_day < day))
+    else return @period_on(day)
+  if next.noticed <= day { return next.period }  // This only saves the second search.
+
   period = @period_on(day)
-  next =
-    @make_ups.get(@make_ups.partition_point(make_up => make_up.last_day < day)) else return period
   was_over_at_notice = @targets.get(period) is some(target) and target.through < next.noticed
   if was_over_at_notice { period } else { next.period }
 }
