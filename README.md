@@ -116,9 +116,9 @@ Proved of the library, from `Book` down, for every call that returns:
 
 Where the proofs stop:
 - They don't say that shipping early is harmless before the days that a notice covers, and it isn't
-  always (the second limit above).
+  always (limit 2 above).
 - They don't say that buying a period's target within its dates meets it. What's bought on a day
-  that a notice covers counts toward the missed period, and its excess may not come back (the third).
+  that a notice covers counts toward the missed period, and its excess may not come back (limit 3).
 - They begin at `Book`. Reading the journal, putting it in date order, stopping at the date that's
   asked for, and all that the command prints or exits with are only tested.
 - Which spellings are the same product line is only tested, as are which countries and product lines
