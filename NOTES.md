@@ -1,12 +1,11 @@
 # Notes
 
 ## Open questions
-1. **Should a notice for an older period be able to take what the current one has already bought?**
-   Here it can, since "a period that's over" in rule 7 is read as over on the day of the notice. Say
-   that 2025 and 2026 are both short, and a distributor has bought all of 2027's target when it's
-   warned about 2025. The notice takes those purchases, and their excess fills 2026 first. So 2027
-   can end short, and a further notice can end the right. An old journal can lose a right this way
-   with no line refused. The alternative is to reach back only from the period after the missed one.
+1. **Should an extension outlive the withdrawal of its notice?** Here it doesn't: a later notice
+   allows the grant's number of days, so "the last day that I was given" in rule 11 is read as that
+   of the notice that ends the right. Say that a make-up period is extended to 2026-06-30, its notice
+   is withdrawn on 01-20, and a fresh one with 30 days is given on 01-21. The right can then end
+   after 02-20. The alternative is for the fresh notice to run at least to 06-30.
 
 ## Rules that must always hold
 1. I lose my exclusivity only after a notice, and a make-up period that closes with a shortfall.
@@ -16,10 +15,15 @@
 4. My surplus is neither lost nor counted twice.
 5. Nobody else is appointed in my country and product line while my right is exclusive.
 6. An entry that's refused changes nothing.
-7. A notice never adds to the shortfall of a period that's over.
+7. A notice never adds to the shortfall of a period that's over when it's given.
 8. An order that's due in my make-up period makes up as much if it's shipped on any day that the
    notice covers as if it's never shipped.
 9. Sending back goods that came late never adds to any shortfall of mine.
+10. My targets always add up to those that were set, less what was waived. A deferred amount is owed
+    once, in one period.
+11. I never lose my right over a withdrawn notice, or before the last day that I was given has passed.
+12. At the moment it's entered, a concession moves no shipment, adds to no surplus, and adds to the
+    shortfall of no period that's over.
 
 ## Other rules
 - An answer for a date includes that date's entries. A due date or a make-up period's last day has
@@ -46,7 +50,14 @@
 - A surplus carries forward until it's used up, with no cap and no expiry, and never backward.
   Unsupplied orders add to it as if they had been shipped.
 - A notice may be given at any time after its period, while that is still short.
-- A right has one make-up period at a time, and it runs to its last day even if it's made up early.
+- A notice for an older period may take what the current one has already bought.
+- A right has one make-up period at a time. Unless its notice is withdrawn, it runs to its last day
+  even if the shortfall is made up, waived or deferred before then.
+- A withdrawn notice's make-up period stops with the withdrawal's date. An order that's due later is
+  no longer due in it, and lowers its own period's target unless a fresh notice covers that day.
+- A waiver or a deferral isn't undone by what happens later. If the goods are bought after all, or
+  an awaited order falls overdue, the excess is a surplus like any other.
+- A deferral is refused if it would raise a target above the largest amount that can be counted.
 - A return during a make-up period can raise the shortfall above what it was at the notice. One that
   reopens a shortfall after the close ends nothing without a new notice.
 - Once a right has ended, its purchases are still measured, and its territory may be granted again,
@@ -54,3 +65,5 @@
 - If a backdated entry removes the shortfall that a notice was for, the journal is refused at the
   notice's line until that line is removed. If it saves a right whose territory was granted again,
   the journal is refused at that grant. The same goes for a journal written under earlier rules.
+- If a backdated entry leaves less shortfall than a later waiver or deferral takes, the journal is
+  refused at that concession's line until it's corrected.

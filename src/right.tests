@@ -325,7 +325,6 @@ test "a make-up period's excess fills an old shortfall first, so the current per
   expect not right.is_exclusive()
 }
 
-// NOTES.md has this as an open question.
 test "a notice for an older period takes a target that the current one had already met" {
   var right = new_right()
   right.record(:target(Target { through: date("2027-12-31"), amount: 100 }))
