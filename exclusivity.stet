@@ -5,6 +5,7 @@ pub module
 import time { Date }
 import ./src/book
 import ./src/calendar
+import ./src/concession
 import ./src/journal
 import ./src/measure
 import ./src/money
@@ -25,6 +26,7 @@ pub type OrderPart = right.OrderPart
 pub type Return = right.Return
 pub type ReturnReason = purchases.ReturnReason
 pub type Notice = right.Notice
+pub type Waiver = concession.Waiver
 
 // What a book answers.
 pub type Appointment = book.Appointment
@@ -34,6 +36,8 @@ pub type Lapse = right.Lapse
 pub type Measure = measure.Measure
 pub type Calendar = calendar.Calendar
 pub type MakeUp = calendar.MakeUp
+pub type Concession = concession.Concession
+pub type Terms = concession.Terms
 pub type Purchases = purchases.Purchases
 pub type Order = purchases.Order
 pub type Shipment = purchases.Shipment

@@ -1,6 +1,6 @@
 // Says which period each day's purchases count toward.
 import time { Date }
-import ./money { Quota }
+import ./money { Amount, Quota }
 import ./refusal { Refusal }
 
 pub data Target { through: Date, amount: Quota }
@@ -60,6 +60,12 @@ internal fn Calendar.add_target(edit self, today: Date, target: Target) {
   @targets.push(target)
 }
 
+internal fn Calendar.reduce_target(edit self, period: Size, amount: Amount) {
+  require period < @targets.size, amount <= @targets[period].amount
+
+  @targets[period].amount -= amount
+}
+
 // Starts the make-up period for a notice that's given today.
 internal fn Calendar.add_make_up(edit self, today: Date, period: Size, days: Days) {
   require period < @targets.size
@@ -90,6 +96,10 @@ internal fn Calendar.quotas(self) -> List<Quota> {
   var quotas: List<Quota> = @targets.map(target => target.amount)
   quotas.push(0)
   quotas
+}
+
+internal fn Calendar.period_ending(self, through: Date) -> Size {
+  @targets.find_where(target => target.through == through) else fail Refusal.unknown_period(through)
 }
 
 // Returns the period that a day falls in.

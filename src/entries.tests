@@ -1,4 +1,5 @@
 // Writes the journal of one right, R, which has skincare in VN.
+import ./money { Money }
 
 fn entry(day: Str, rest: Str) -> Text {
   "\{'date':'{day}','right':'R','type':{rest}}\n".replace("'", `"`)
@@ -35,6 +36,10 @@ pub fn purchase(day: Str, amount: Int) -> Text {
 
 pub fn notice(day: Str, year: Int) -> Text {
   entry(day, "'notice','period_through':'{year}-12-31'")
+}
+
+pub fn waiver(day: Str, year: Int, amount: Money) -> Text {
+  entry(day, "'waiver','period_through':'{year}-12-31','amount':{amount}")
 }
 
 // Six lines, with 30 make-up days, targets of 100 for 2025 to 2027, and 80 bought in 2025.

@@ -48,9 +48,11 @@ fn fields_for(clerk: Clerk, step: Step) -> List<Text> {
       field("reason", if is_defective { "defective" } else { "unwanted" }),
       amount_field(amount),
     ]
-    :notice(period) => [
-      field("type", "notice"),
-      field("period_through", "{on_day(clerk.period_ends.get(period) else -1)}"),
+    :notice(period) => [field("type", "notice"), field("period_through", "{clerk.end_of(period)}")]
+    :waive(period, amount) => [
+      field("type", "waiver"),
+      field("period_through", "{clerk.end_of(period)}"),
+      amount_field(amount),
     ]
   }
 }

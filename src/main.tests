@@ -349,3 +349,67 @@ test "each shipment of an order is late or on time by its own date" with scenari
     expect figures_on("2026-01-01", :unsupplied) == "8 0 0"
   })
 }
+
+// Expects that the journal is refused at the last of these entries.
+fn expect_refusal(more: [Text], reason: Str) {
+  number = (entries.short_by_20() + more.join("")).lines().size
+  with_entries(more, () => {
+    expect run_command("report journal 2025-01-01")
+      == CommandResult { exit_code: 2, stderr: "exclusivity: line {number}: {reason}\n" }
+  })
+}
+
+// Its make-up period's last day is 2026-02-09.
+fn the_notice() -> Text { entries.notice("2026-01-10", 2025) }
+
+test "a make-up period runs to its last day though its whole shortfall is waived" with scenarios {
+  journal = [
+    the_notice(),
+    entries.waiver("2026-01-20", 2025, 20),
+    entries.goods_return("2026-02-01", "2025-04-01", 3, "unwanted"),
+  ]
+  with_entries(journal, () => {
+    expect standing_on("2026-01-20") == "Exclusive, with 0.00 left to make up by 2026-02-09."
+    expect standing_on("2026-02-10")
+      == "Not exclusive. The make-up period closed on 2026-02-09, 3.00 short."
+  })
+}
+
+test "waiving the period between spares the current one from an older notice" with scenarios {
+  journal: List<Text> = [
+    entries.purchase("2027-02-01", 90),
+    entries.notice("2027-06-01", 2025),
+    entries.purchase("2027-06-10", 20),
+  ]
+  with_entries(journal, () => { expect figures_on("2027-07-02", :shortfall) == "0 10 100" })
+
+  with_entries(journal + [entries.waiver("2027-01-15", 2026, 100)], () => {
+    expect standing_on("2027-07-02") == "Exclusive."
+    expect figures_on("2027-07-02", :target) == "100 0 100"
+    expect figures_on("2027-07-02", :surplus) == "90 90 0"
+    expect figures_on("2027-07-02", :shortfall) == "0 0 10"
+  })
+}
+
+test "a waiver needs a target that's short by as much, and a right that hasn't ended"
+    with scenarios {
+  (waiver, reason) = each(
+    (
+      entries.waiver("2026-01-20", 2025, 20.01),
+      "the amount is more than the period's shortfall of 20.00",
+    ),
+    (entries.waiver("2026-01-20", 2025, 0), `"amount": must be more than 0`),
+    (entries.waiver("2026-01-20", 2028, 5), "no target's period ends on 2028-12-31"),
+    (entries.waiver("2026-02-10", 2025, 20), "the right is no longer exclusive"),
+  )
+  expect_refusal([the_notice(), waiver], reason)
+}
+
+test "a waiver is refused if a forgotten purchase leaves less to waive" with scenarios {
+  with_entries([entries.waiver("2026-01-20", 2025, 20), entries.purchase("2025-12-01", 1)], () => {
+    expect run_command("report journal 2026-01-20") == CommandResult {
+      exit_code: 2,
+      stderr: "exclusivity: line 7: the amount is more than the period's shortfall of 19.00\n",
+    }
+  })
+}

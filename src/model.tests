@@ -4,6 +4,7 @@ import random
 import time { Date }
 import ./book { Book }
 import ./calendar { MakeUp, Target }
+import ./concession { Concession, Terms, Waiver }
 import ./helpers { date }
 import ./money { Money }
 import ./right {
@@ -20,12 +21,16 @@ pub type Step =
   | cancel(order: Int, amount: Int)
   | take_back(shipment: Int, amount: Int, is_defective: Bool)
   | notice(period: Int)
+  | waive(period: Int, amount: Int)
 
 pub data Page { target: Int = 0, shipped: Int = 0, returned: Int = 0, unsupplied: Int = 0 }
 pub data Owed { due: Int, open: Int, short: Int = 0, relieved: Int? = none }
 pub data Sent { period: Int, kept: Int, is_late: Bool }
 pub data Warning { period: Int, day: Int }
 pub data Loss { warning: Warning, shortfall: Int }
+
+// A concession, as the library should list it and as the report should word it.
+pub data Memo { day: Int, terms: Terms, words: Text }
 
 pub data Clerk {
   make_up_days: Int,
@@ -37,6 +42,7 @@ pub data Clerk {
   shipments: List<Sent> = [],
   warning: Warning? = none,
   loss: Loss? = none,
+  memos: List<Memo> = [],
 }
 
 pub fn Clerk.is_exclusive(self) -> Bool { @loss is none }
@@ -138,10 +144,28 @@ pub fn Clerk.enter(edit self, step: Step) -> Bool {
       @warning = Warning { period, day: @day }
       @move_back(period)
     }
+    :waive(period, amount) => {
+      if not @may_let_off(period, amount) { return false }
+      @pages[period].target -= amount
+      period_through = @end_of(period)
+      @note(
+        :waiver(Waiver { period_through, amount: Money(amount) }),
+        "{amount}.00 waived for the period through {period_through}",
+      )
+    }
   }
 
   true
 }
+
+fn Clerk.may_let_off(self, period: Int, amount: Int) -> Bool {
+  @is_exclusive() and period < @period_ends.size and amount <= @shortfalls()[period]
+}
+
+fn Clerk.note(edit self, terms: Terms, words: Str) { @memos.push(Memo { day: @day, terms, words }) }
+
+// For a period with no target, this is a day on which none ends.
+pub fn Clerk.end_of(self, period: Int) -> Date { on_day(@period_ends.get(period) else -1) }
 
 pub fn on_day(day: Int) -> Date {
   date("2027-12-20").plus_days(day) else panic("a run is short")
@@ -161,7 +185,9 @@ pub fn Clerk.event_for(self, step: Step) -> Event {
       amount: Money(amount),
       reason: if is_defective { :defective } else { :unwanted },
     })
-    :notice(period) => :notice(Notice { period_through: on_day(@period_ends.get(period) else -1) })
+    :notice(period) => :notice(Notice { period_through: @end_of(period) })
+    :waive(period, amount) =>
+      :waiver(Waiver { period_through: @end_of(period), amount: Money(amount) })
   }
 }
 
@@ -169,15 +195,28 @@ pub fn Clerk.event_for(self, step: Step) -> Event {
 pub fn Clerk.draw_step(self, edit rng: random.Rng) -> Step {
   order = max(@orders.size - rng.below(5), 0)
   amount = 1 + rng.below(3)
-  match rng.below(12) {
+  match rng.below(14) {
     0 => :target(@day - 1 + rng.below(9), rng.below(30))
     1..=3 => :order(@day - 1 + rng.below(7), amount * 2)
     4..=6 => :ship(order, amount)
     7 => :shortage(order, amount)
     8 => :cancel(order, amount)
     9 => :take_back(rng.below(@shipments.size + 1), amount, rng.below(2) == 0)
-    else => :notice(max(@period_ends.size - rng.below(4), 0))
+    10 | 11 => :notice(max(@period_ends.size - rng.below(4), 0))
+    else => @draw_concession(edit rng)
   }
+}
+
+// Half of the amounts are the whole shortfall, or just too much.
+fn Clerk.draw_concession(self, edit rng: random.Rng) -> Step {
+  period = max(@period_ends.size - rng.below(5), 0)
+  amount = if rng.below(2) == 0 {
+    1 + rng.below(5)
+  } else {
+    max(@shortfalls()[period] + rng.below(2), 1)
+  }
+
+  :waive(period, amount)
 }
 
 fn Clerk.make_up_for(self, warning: Warning) -> MakeUp {
@@ -205,6 +244,8 @@ pub fn expect_agreement(right: Right, clerk: Clerk) {
   expect measures.map(each => each.surplus()) == clerk.missing().map(each => Money(max(-each, 0)))
   expect right.is_exclusive() == clerk.is_exclusive()
   expect right.standing() == clerk.standing()
+  expect right.concessions
+    == clerk.memos.map(memo => Concession { date: on_day(memo.day), terms: memo.terms })
 }
 
 // Returns the book that the run ends with.

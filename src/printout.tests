@@ -14,6 +14,7 @@ pub fn report_of(office: Office) -> List<Text> {
   var lines = List<Text>()
   for at, desk in office.desks {
     lines.append(summary_of(office, at) + periods_of(desk.clerk) + unfilled_orders_of(desk.clerk))
+    lines.append(desk.clerk.memos.map(memo => "{on_day(memo.day)}: {memo.words}."))
   }
 
   lines

@@ -21,6 +21,7 @@ pub type Refusal =
   | no_shortfall
   | make_up_is_running(last_day: Date)
   | make_up_past_the_calendar
+  | more_than_the_shortfall(shortfall: Money)
 
 pub fn Refusal.message(self) -> Text {
   match self {
@@ -43,5 +44,7 @@ pub fn Refusal.message(self) -> Text {
     :no_shortfall => "the period has no shortfall to give notice of"
     :make_up_is_running(last_day) => "another make-up period runs through {last_day}"
     :make_up_past_the_calendar => "the make-up period would end after the year 9999"
+    :more_than_the_shortfall(shortfall) =>
+      "the amount is more than the period's shortfall of {shortfall}"
   }
 }

@@ -3,16 +3,18 @@ import printf
 import unicode { Align }
 import ./book { Appointment, Book }
 import ./calendar { MakeUp }
+import ./concession { Terms }
 import ./measure { Measure }
 import ./money { Money }
 import ./right { Right }
 
-// Returns each right's standing, the measure of its periods, and its unfilled orders.
+// Returns each right's standing, the measure of its periods, its unfilled orders and its
+// concessions.
 pub fn rights(book: Book) -> Text {
   if book.rights.is_empty() { return "No rights had been granted by {book.today}.\n" }
 
   sections = book.rights.map((id, right) => {
-    summary(id, right) + period_table(right) + unfilled_orders(right)
+    summary(id, right) + period_table(right) + unfilled_orders(right) + concessions(right)
   })
 
   sections.join("\n")
@@ -100,6 +102,19 @@ fn unfilled_orders(right: Right) -> Text {
   }
 
   if rows.size == 1 { "" } else { format_figures(rows) }
+}
+
+fn concessions(right: Right) -> Text {
+  if right.concessions.is_empty() { return "" }
+
+  "\n" + right.concessions.map(each => "  {each.date}: {describe(each.terms)}.\n").join("")
+}
+
+fn describe(terms: Terms) -> Text {
+  match terms {
+    :waiver(waiver) =>
+      "{figure(waiver.amount)} waived for the period through {waiver.period_through}"
+  }
 }
 
 // Returns a blank line and an indented table, which has two columns of labels and then figures.

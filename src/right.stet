@@ -2,6 +2,7 @@
 import json { Json }
 import time { Date }
 import ./calendar { Calendar, Days, MakeUp, Target }
+import ./concession { Concession, Terms, Waiver }
 import ./measure { Measure }
 import ./money { Amount, Money }
 import ./purchases { Order, Purchases, ReturnReason, Shipment }
@@ -17,6 +18,7 @@ pub type Event =
   | cancellation(OrderPart)
   | goods_return(Return)
   | notice(Notice)
+  | waiver(Waiver)
 
 pub Event is Json {
   tag = :member("type")
@@ -51,6 +53,7 @@ pub type Right {
   pub readonly territory: Territory,
   pub readonly calendar: Calendar = Calendar.new(),
   pub readonly purchases: Purchases = Purchases.new(),
+  pub readonly concessions: List<Concession> = [],  // In the order that they were taken.
   pub readonly lapse: Lapse? = none,
 }
   // Every notice has been given, and allows all the days that were agreed.
@@ -278,6 +281,7 @@ pub fn Right.record(edit self, event: Event) fails Refusal {
     :cancellation(part) => @purchases.cancel(@today, part.order, part.amount)
     :goods_return(goods) => @purchases.take_back(goods.shipment, goods.amount, goods.reason)
     :notice(notice) => @give_notice(notice)
+    :waiver(waiver) => @waive(waiver)
   }
 
   if event is not :notice(_) {
@@ -295,8 +299,7 @@ fn Right.give_notice(edit self, notice: Notice) {
   claim @has_spared_the_past_of(old self)
 
   if not @is_exclusive() { fail Refusal.not_exclusive }
-  period = @calendar.targets.find_where(target => target.through == notice.period_through)
-    else fail Refusal.unknown_period(notice.period_through)
+  period = @calendar.period_ending(notice.period_through)
   if @measures()[period].shortfall() == 0 { fail Refusal.no_shortfall }
 
   @calendar.add_make_up(@today, period, @grant.make_up_days)
@@ -305,6 +308,23 @@ fn Right.give_notice(edit self, notice: Notice) {
   } by {
     keeping_days_keeps_the_balance(old self, self, over, day)
   }
+}
+
+fn Right.waive(edit self, waiver: Waiver) {
+  if not @is_exclusive() { fail Refusal.not_exclusive }
+  period = @period_owing(waiver.period_through, waiver.amount)
+
+  @calendar.reduce_target(period, waiver.amount)
+  @concessions.push(Concession { date: @today, terms: :waiver(waiver) })
+}
+
+// Returns the period that ends on a day, or fails unless it's short by at least `amount`.
+fn Right.period_owing(self, through: Date, amount: Amount) -> Size {
+  period = @calendar.period_ending(through)
+  shortfall = @measures()[period].shortfall()
+  if amount > shortfall { fail Refusal.more_than_the_shortfall(shortfall) }
+
+  period
 }
 
 pub fn Right.standing(self) -> Standing {
@@ -445,6 +465,13 @@ pub spec fn Right.accepts(self, event: Event) -> Bool {
     :goods_return(goods) => @purchases.shipments.get(goods.shipment) is some(shipment)
       and shipment.returned + goods.amount <= shipment.amount
     :notice(notice) => @accepts_notice(notice)
+    :waiver(waiver) => @lapse is none and @owes(waiver.period_through, waiver.amount)
+  }
+}
+
+spec fn Right.owes(self, through: Date, amount: Money) -> Bool {
+  any period, target in @calendar.targets {
+    target.through == through and @balance(period, @today) + amount <= 0
   }
 }
 
@@ -485,7 +512,12 @@ spec fn Right.has_kept(self, event: Event, was: Right) -> Bool {
     :goods_return(goods) => @purchases.shipments.get(goods.shipment) is some(now)
       and was.purchases.shipments.get(goods.shipment) is some(before)
       and now.returned == before.returned + goods.amount
+    :waiver(waiver) => @has_listed(:waiver(waiver), was)
   }
+}
+
+spec fn Right.has_listed(self, terms: Terms, was: Right) -> Bool {
+  @concessions == was.concessions + [Concession { date: @today, terms }]
 }
 
 // Whether an event only says how well the exporter filled an order. For a shipment, `day` has to
@@ -499,6 +531,7 @@ spec fn Right.is_up_to_exporter(self, event: Event, day: Date) -> Bool {
       and order.due <= @today
       and order.due < day
     :grant(_) | :target(_) | :order(_) | :cancellation(_) | :notice(_) => false
+    :waiver(_) => false
   }
 }
 

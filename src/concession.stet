@@ -1,0 +1,9 @@
+// What the exporter can agree with a distributor, to settle a target that it misses.
+import time { Date }
+import ./money { Amount }
+
+pub data Waiver { period_through: Date, amount: Amount }
+
+pub type Terms = waiver(Waiver)
+
+pub data Concession { date: Date, terms: Terms }
