@@ -27,6 +27,7 @@ pub type Return = right.Return
 pub type ReturnReason = purchases.ReturnReason
 pub type Notice = right.Notice
 pub type Waiver = concession.Waiver
+pub type Deferral = concession.Deferral
 
 // What a book answers.
 pub type Appointment = book.Appointment

@@ -66,6 +66,17 @@ internal fn Calendar.reduce_target(edit self, period: Size, amount: Amount) {
   @targets[period].amount -= amount
 }
 
+// Moves a part of one period's target to a later one's.
+internal fn Calendar.defer(edit self, today: Date, from: Size, to: Size, amount: Amount) {
+  require from < @targets.size, to < @targets.size, amount <= @targets[from].amount
+
+  if to <= from { fail Refusal.deferral_not_later }
+  if @targets[to].through < today { fail Refusal.deferral_to_the_past(@targets[to].through) }
+
+  @targets[to].amount = @targets[to].amount.checked_add(amount) else fail Refusal.target_too_large
+  @targets[from].amount -= amount
+}
+
 // Starts the make-up period for a notice that's given today.
 internal fn Calendar.add_make_up(edit self, today: Date, period: Size, days: Days) {
   require period < @targets.size

@@ -3,7 +3,8 @@ import time { Date }
 import ./money { Amount }
 
 pub data Waiver { period_through: Date, amount: Amount }
+pub data Deferral { period_through: Date, to_through: Date, amount: Amount }
 
-pub type Terms = waiver(Waiver)
+pub type Terms = waiver(Waiver) | deferral(Deferral)
 
 pub data Concession { date: Date, terms: Terms }

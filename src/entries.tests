@@ -42,6 +42,13 @@ pub fn waiver(day: Str, year: Int, amount: Money) -> Text {
   entry(day, "'waiver','period_through':'{year}-12-31','amount':{amount}")
 }
 
+pub fn deferral(day: Str, year: Int, to: Int, amount: Money) -> Text {
+  entry(
+    day,
+    "'deferral','period_through':'{year}-12-31','to_through':'{to}-12-31','amount':{amount}",
+  )
+}
+
 // Six lines, with 30 make-up days, targets of 100 for 2025 to 2027, and 80 bought in 2025.
 pub fn short_by_20() -> Text {
   targets = ["2025-12-31", "2026-12-31", "2027-12-31"].map(target).join("")

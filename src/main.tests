@@ -6,6 +6,7 @@ import ./history { draw_history }
 import ./model { on_day }
 import ./office { Market }
 import ./printout { report_of, squeeze, summary_of }
+import ./money { Money }
 
 const example: [u8] = embed "../example/journal.jsonl"
 const example_report: Str = embed "../example/report.txt"
@@ -193,7 +194,7 @@ type Column =
 // Returns a column's figures for 2025, 2026 and 2027.
 fn figures_on(day: Str, column: Column) -> Text {
   report_on(day)
-    .filter(row => row.contains("-12-31 "))
+    .filter(row => row.cut(' ').0.ends_with("-12-31"))
     .map(row => Text(row.words().list()[2 + Int(column)].trim_suffix(".00")))
     .join(" ")
 }
@@ -412,4 +413,51 @@ test "a waiver is refused if a forgotten purchase leaves less to waive" with sce
       stderr: "exclusivity: line 7: the amount is more than the period's shortfall of 19.00\n",
     }
   })
+}
+
+test "a waiver and a deferral change the targets from their date, and end the report"
+    with scenarios {
+  journal = [
+    the_notice(),
+    entries.waiver("2026-01-20", 2025, 8),
+    entries.deferral("2026-01-20", 2025, to: 2026, amount: 7),
+    entries.purchase("2026-02-01", 9),
+  ]
+  with_entries(journal, () => {
+    expect figures_on("2026-01-19", :target) == "100 100 100"
+    expect figures_on("2026-01-20", :target) == "85 107 100"
+    expect standing_on("2026-01-20") == "Exclusive, with 5.00 left to make up by 2026-02-09."
+
+    expect standing_on("2026-02-10") == "Exclusive."
+    expect figures_on("2026-02-10", :surplus) == "4 0 0"
+    expect figures_on("2026-02-10", :carried_in) == "0 4 0"
+    expect figures_on("2026-02-10", :shortfall) == "0 103 100"
+    expect run_command("report journal 2026-02-10").stdout.ends_with(
+      " 0.00\n\n  2026-01-20: 8.00 waived for the period through 2025-12-31.\n"
+        + "  2026-01-20: 7.00 deferred from the period through 2025-12-31 "
+        + "to the one through 2026-12-31.\n"
+    )
+  })
+}
+
+test "a period that's open or ahead can be let off, and a deferral deferred again" with scenarios {
+  journal: List<Text> = [
+    entries.deferral("2025-10-01", 2025, to: 2026, amount: 20),
+    entries.waiver("2026-06-01", 2027, 30),
+    entries.deferral("2027-12-31", 2026, to: 2027, amount: 120),
+  ]
+  with_entries(journal, () => { expect figures_on("2027-12-31", :target) == "80 0 190" })
+  expect_refusal(journal + [the_notice()], "the period has no shortfall to give notice of")
+}
+
+test "a deferral moves a shortfall to a later target that isn't over" with scenarios {
+  (day, year, to, amount, reason) = each(
+    ("2026-01-20", 2025, 2028, 5, "no target's period ends on 2028-12-31"),
+    ("2026-01-20", 2026, 2026, 5, "an amount can only be deferred to a later period"),
+    ("2026-01-20", 2027, 2026, 5, "an amount can only be deferred to a later period"),
+    ("2026-01-20", 2025, 2026, 21, "the amount is more than the period's shortfall of 20.00"),
+    ("2026-01-20", 2025, 2026, 0, `"amount": must be more than 0`),
+    ("2026-02-10", 2025, 2026, 5, "the right is no longer exclusive"),
+  )
+  expect_refusal([the_notice(), entries.deferral(day, year, to, Money(amount))], reason)
 }

@@ -4,7 +4,7 @@ import random
 import time { Date }
 import ./book { Book }
 import ./calendar { MakeUp, Target }
-import ./concession { Concession, Terms, Waiver }
+import ./concession { Concession, Deferral, Terms, Waiver }
 import ./helpers { date }
 import ./money { Money }
 import ./right {
@@ -22,6 +22,7 @@ pub type Step =
   | take_back(shipment: Int, amount: Int, is_defective: Bool)
   | notice(period: Int)
   | waive(period: Int, amount: Int)
+  | put_off(period: Int, to: Int, amount: Int)
 
 pub data Page { target: Int = 0, shipped: Int = 0, returned: Int = 0, unsupplied: Int = 0 }
 pub data Owed { due: Int, open: Int, short: Int = 0, relieved: Int? = none }
@@ -153,6 +154,18 @@ pub fn Clerk.enter(edit self, step: Step) -> Bool {
         "{amount}.00 waived for the period through {period_through}",
       )
     }
+    :put_off(period, to, amount) => {
+      if not @may_let_off(period, amount) { return false }
+      if to <= period or to >= @period_ends.size or to < @current { return false }
+      @pages[period].target -= amount
+      @pages[to].target += amount
+      (period_through, to_through) = (@end_of(period), @end_of(to))
+      @note(
+        :deferral(Deferral { period_through, to_through, amount: Money(amount) }),
+        "{amount}.00 deferred from the period through {period_through} "
+          + "to the one through {to_through}",
+      )
+    }
   }
 
   true
@@ -188,6 +201,11 @@ pub fn Clerk.event_for(self, step: Step) -> Event {
     :notice(period) => :notice(Notice { period_through: @end_of(period) })
     :waive(period, amount) =>
       :waiver(Waiver { period_through: @end_of(period), amount: Money(amount) })
+    :put_off(period, to, amount) => :deferral(Deferral {
+      period_through: @end_of(period),
+      to_through: @end_of(to),
+      amount: Money(amount),
+    })
   }
 }
 
@@ -216,7 +234,10 @@ fn Clerk.draw_concession(self, edit rng: random.Rng) -> Step {
     max(@shortfalls()[period] + rng.below(2), 1)
   }
 
-  :waive(period, amount)
+  match rng.below(3) {
+    0 => :waive(period, amount)
+    else => :put_off(period, max(@period_ends.size - rng.below(3), 0), amount)
+  }
 }
 
 fn Clerk.make_up_for(self, warning: Warning) -> MakeUp {

@@ -22,6 +22,9 @@ pub type Refusal =
   | make_up_is_running(last_day: Date)
   | make_up_past_the_calendar
   | more_than_the_shortfall(shortfall: Money)
+  | deferral_not_later
+  | deferral_to_the_past(through: Date)
+  | target_too_large
 
 pub fn Refusal.message(self) -> Text {
   match self {
@@ -46,5 +49,9 @@ pub fn Refusal.message(self) -> Text {
     :make_up_past_the_calendar => "the make-up period would end after the year 9999"
     :more_than_the_shortfall(shortfall) =>
       "the amount is more than the period's shortfall of {shortfall}"
+    :deferral_not_later => "an amount can only be deferred to a later period"
+    :deferral_to_the_past(through) =>
+      "nothing can be deferred to the period through {through}, which is over"
+    :target_too_large => "the later period's target would be more than can be counted"
   }
 }

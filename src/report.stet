@@ -114,6 +114,8 @@ fn describe(terms: Terms) -> Text {
   match terms {
     :waiver(waiver) =>
       "{figure(waiver.amount)} waived for the period through {waiver.period_through}"
+    :deferral(deferral) => "{figure(deferral.amount)} deferred from the period through "
+      + "{deferral.period_through} to the one through {deferral.to_through}"
   }
 }
 

@@ -2,7 +2,7 @@
 import json { Json }
 import time { Date }
 import ./calendar { Calendar, Days, MakeUp, Target }
-import ./concession { Concession, Terms, Waiver }
+import ./concession { Concession, Deferral, Terms, Waiver }
 import ./measure { Measure }
 import ./money { Amount, Money }
 import ./purchases { Order, Purchases, ReturnReason, Shipment }
@@ -19,6 +19,7 @@ pub type Event =
   | goods_return(Return)
   | notice(Notice)
   | waiver(Waiver)
+  | deferral(Deferral)
 
 pub Event is Json {
   tag = :member("type")
@@ -282,6 +283,7 @@ pub fn Right.record(edit self, event: Event) fails Refusal {
     :goods_return(goods) => @purchases.take_back(goods.shipment, goods.amount, goods.reason)
     :notice(notice) => @give_notice(notice)
     :waiver(waiver) => @waive(waiver)
+    :deferral(deferral) => @defer(deferral)
   }
 
   if event is not :notice(_) {
@@ -316,6 +318,15 @@ fn Right.waive(edit self, waiver: Waiver) {
 
   @calendar.reduce_target(period, waiver.amount)
   @concessions.push(Concession { date: @today, terms: :waiver(waiver) })
+}
+
+fn Right.defer(edit self, deferral: Deferral) {
+  if not @is_exclusive() { fail Refusal.not_exclusive }
+  from = @period_owing(deferral.period_through, deferral.amount)
+  to = @calendar.period_ending(deferral.to_through)
+
+  @calendar.defer(@today, from, to, deferral.amount)
+  @concessions.push(Concession { date: @today, terms: :deferral(deferral) })
 }
 
 // Returns the period that ends on a day, or fails unless it's short by at least `amount`.
@@ -466,7 +477,17 @@ pub spec fn Right.accepts(self, event: Event) -> Bool {
       and shipment.returned + goods.amount <= shipment.amount
     :notice(notice) => @accepts_notice(notice)
     :waiver(waiver) => @lapse is none and @owes(waiver.period_through, waiver.amount)
+    :deferral(deferral) => @lapse is none and @accepts_deferral(deferral)
   }
+}
+
+spec fn Right.accepts_deferral(self, deferral: Deferral) -> Bool {
+  @owes(deferral.period_through, deferral.amount)
+    and deferral.period_through < deferral.to_through
+    and @today <= deferral.to_through
+    and any target in @calendar.targets {
+      target.through == deferral.to_through and target.amount + deferral.amount <= money.largest
+    }
 }
 
 spec fn Right.owes(self, through: Date, amount: Money) -> Bool {
@@ -513,6 +534,7 @@ spec fn Right.has_kept(self, event: Event, was: Right) -> Bool {
       and was.purchases.shipments.get(goods.shipment) is some(before)
       and now.returned == before.returned + goods.amount
     :waiver(waiver) => @has_listed(:waiver(waiver), was)
+    :deferral(deferral) => @has_listed(:deferral(deferral), was)
   }
 }
 
@@ -531,7 +553,7 @@ spec fn Right.is_up_to_exporter(self, event: Event, day: Date) -> Bool {
       and order.due <= @today
       and order.due < day
     :grant(_) | :target(_) | :order(_) | :cancellation(_) | :notice(_) => false
-    :waiver(_) => false
+    :waiver(_) | :deferral(_) => false
   }
 }
 

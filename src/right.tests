@@ -371,3 +371,13 @@ test "a notice needs a period that's over and short, and no other make-up period
   right.on("2027-03-02")
   expect right.notify("2026-12-31") fails :make_up_is_running(_)
 }
+
+test "a deferral can raise a target to the largest amount, and no further" {
+  var right = new_right()
+  to_through = date("2027-12-31")
+  right.record(:target(Target { through: to_through, amount: money.largest - 1 }))
+  deferral = Deferral { period_through: date("2025-12-31"), to_through, amount: 1 }
+  right.record(:deferral(deferral))
+  expect right.record(:deferral(Deferral { ..deferral, amount: 0.01 })) fails :target_too_large
+  expect right.shortfalls() == [99, 100, money.largest, 0]
+}
