@@ -28,6 +28,7 @@ pub type ReturnReason = purchases.ReturnReason
 pub type Notice = right.Notice
 pub type Waiver = concession.Waiver
 pub type Deferral = concession.Deferral
+pub type Extension = concession.Extension
 
 // What a book answers.
 pub type Appointment = book.Appointment

@@ -94,6 +94,13 @@ internal fn Calendar.add_make_up(edit self, today: Date, period: Size, days: Day
   @make_ups.push(MakeUp { period, noticed: today, last_day })
 }
 
+internal fn Calendar.extend_make_up(edit self, today: Date, last_day: Date) {
+  running = @unfinished_make_up(today) else fail Refusal.no_make_up_is_running
+  if last_day <= running.last_day { fail Refusal.extension_not_later(running.last_day) }
+
+  @make_ups[@make_ups.size - 1] = MakeUp { ..running, last_day }
+}
+
 pub fn Calendar.unfinished_make_up(self, today: Date) -> MakeUp? {
   claim (result is not none) == any make_up in @make_ups { today <= make_up.last_day }
   claim result is none or result == @make_ups.last()

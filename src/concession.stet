@@ -4,7 +4,8 @@ import ./money { Amount }
 
 pub data Waiver { period_through: Date, amount: Amount }
 pub data Deferral { period_through: Date, to_through: Date, amount: Amount }
+pub data Extension { last_day: Date }
 
-pub type Terms = waiver(Waiver) | deferral(Deferral)
+pub type Terms = waiver(Waiver) | deferral(Deferral) | extension(Extension)
 
 pub data Concession { date: Date, terms: Terms }

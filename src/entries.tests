@@ -25,6 +25,10 @@ pub fn shortage(day: Str, order_id: Str, amount: Int) -> Text {
   entry(day, "'shortage','order':'{order_id}','amount':{amount}")
 }
 
+pub fn cancellation(day: Str, order_id: Str, amount: Int) -> Text {
+  entry(day, "'cancellation','order':'{order_id}','amount':{amount}")
+}
+
 pub fn goods_return(day: Str, shipment_id: Str, amount: Int, reason: Str) -> Text {
   entry(day, "'return','shipment':'{shipment_id}','amount':{amount},'reason':'{reason}'")
 }
@@ -47,6 +51,10 @@ pub fn deferral(day: Str, year: Int, to: Int, amount: Money) -> Text {
     day,
     "'deferral','period_through':'{year}-12-31','to_through':'{to}-12-31','amount':{amount}",
   )
+}
+
+pub fn extension(day: Str, last_day: Str) -> Text {
+  entry(day, "'extension','last_day':'{last_day}'")
 }
 
 // Six lines, with 30 make-up days, targets of 100 for 2025 to 2027, and 80 bought in 2025.

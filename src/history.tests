@@ -60,6 +60,7 @@ fn fields_for(clerk: Clerk, step: Step) -> List<Text> {
       field("to_through", "{clerk.end_of(to)}"),
       amount_field(amount),
     ]
+    :extend(last_day) => [field("type", "extension"), field("last_day", "{on_day(last_day)}")]
   }
 }
 

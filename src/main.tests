@@ -4,9 +4,9 @@ import server/scenarios { CommandResult, run_command, write_file }
 import ./entries
 import ./history { draw_history }
 import ./model { on_day }
+import ./money { Money }
 import ./office { Market }
 import ./printout { report_of, squeeze, summary_of }
-import ./money { Money }
 
 const example: [u8] = embed "../example/journal.jsonl"
 const example_report: Str = embed "../example/report.txt"
@@ -460,4 +460,57 @@ test "a deferral moves a shortfall to a later target that isn't over" with scena
     ("2026-02-10", 2025, 2026, 5, "the right is no longer exclusive"),
   )
   expect_refusal([the_notice(), entries.deferral(day, year, to, Money(amount))], reason)
+}
+
+test "an extension keeps the right to its new last day, and covers the added days" with scenarios {
+  journal: List<Text> = [
+    the_notice(),
+    entries.order("2026-01-12", "A", due: "2026-02-26", amount: 20),
+    entries.extension("2026-02-09", last_day: "2026-03-11"),
+  ]
+  with_entries(journal, () => {
+    expect standing_on("2026-02-08") == "Exclusive, with 20.00 left to make up by 2026-02-09."
+    expect report_on("2026-02-08").last() == "A 2026-02-26 0.00 0.00 20.00"
+
+    standing = "Exclusive, with 20.00 left to make up by 2026-03-11."
+    expect standing_on("2026-02-10") == standing
+    expect run_command("report journal 2026-02-10").stdout
+      .ends_with(" 20.00\n\n  2026-02-09: make-up period extended to 2026-03-11.\n")
+    expect run_command("may-appoint journal 2026-02-10 VN skincare") == CommandResult {
+      exit_code: 1,
+      stdout: "No second distributor may be appointed.\nR: D, skincare in VN\n{standing}\n"
+        + "Notice was given on 2026-01-10 for the period through 2025-12-31.\n",
+    }
+
+    expect standing_on("2026-03-12") == "Exclusive."
+    expect figures_on("2026-03-12", :unsupplied) == "20 0 0"
+  })
+
+  with_entries(journal + [entries.cancellation("2026-02-20", "A", 5)], () => {
+    expect standing_on("2026-03-12")
+      == "Not exclusive. The make-up period closed on 2026-03-11, 5.00 short."
+  })
+}
+
+test "a forgotten extension stops a grant that was made within it" with scenarios {
+  journal: List<Text> = [
+    the_notice(),
+    entries.grant("2026-02-15").replace(`"R"`, `"S"`).replace(`"D"`, `"E"`),
+  ]
+  with_entries(journal, () => { expect report_on("2026-02-15").has("S: E, skincare in VN") })
+  with_entries(journal + [entries.extension("2026-02-09", last_day: "2026-03-11")], () => {
+    expect run_command("report journal 2026-02-15") == CommandResult {
+      exit_code: 2,
+      stderr: "exclusivity: line 8: the territory is still exclusive under R\n",
+    }
+  })
+}
+
+test "an extension needs a running make-up period, and a later last day" with scenarios {
+  (day, last_day, reason) = each(
+    ("2026-01-09", "2026-03-11", "no make-up period is running"),
+    ("2026-01-20", "2026-02-09", "the make-up period already runs through 2026-02-09"),
+    ("2026-02-10", "2026-03-11", "the right is no longer exclusive"),
+  )
+  expect_refusal([the_notice(), entries.extension(day, last_day)], reason)
 }

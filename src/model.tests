@@ -4,7 +4,7 @@ import random
 import time { Date }
 import ./book { Book }
 import ./calendar { MakeUp, Target }
-import ./concession { Concession, Deferral, Terms, Waiver }
+import ./concession { Concession, Deferral, Extension, Terms, Waiver }
 import ./helpers { date }
 import ./money { Money }
 import ./right {
@@ -23,11 +23,12 @@ pub type Step =
   | notice(period: Int)
   | waive(period: Int, amount: Int)
   | put_off(period: Int, to: Int, amount: Int)
+  | extend(last_day: Int)
 
 pub data Page { target: Int = 0, shipped: Int = 0, returned: Int = 0, unsupplied: Int = 0 }
 pub data Owed { due: Int, open: Int, short: Int = 0, relieved: Int? = none }
 pub data Sent { period: Int, kept: Int, is_late: Bool }
-pub data Warning { period: Int, day: Int }
+pub data Warning { period: Int, day: Int, last_day: Int }
 pub data Loss { warning: Warning, shortfall: Int }
 
 // A concession, as the library should list it and as the report should word it.
@@ -88,7 +89,7 @@ pub fn Clerk.close_day(edit self) {
     @pages[period].unsupplied += order.open + order.short
   }
 
-  if @warning is some(warning) and @day == warning.day + @make_up_days {
+  if @warning is some(warning) and @day == warning.last_day {
     shortfall = @shortfalls()[warning.period]
     if shortfall > 0 { @loss = Loss { warning, shortfall } }
     @warning = none
@@ -142,7 +143,7 @@ pub fn Clerk.enter(edit self, step: Step) -> Bool {
     :notice(period) => {
       if not @is_exclusive() or @warning is not none or period >= @current { return false }
       if @shortfalls()[period] == 0 { return false }
-      @warning = Warning { period, day: @day }
+      @warning = Warning { period, day: @day, last_day: @day + @make_up_days }
       @move_back(period)
     }
     :waive(period, amount) => {
@@ -164,6 +165,15 @@ pub fn Clerk.enter(edit self, step: Step) -> Bool {
         :deferral(Deferral { period_through, to_through, amount: Money(amount) }),
         "{amount}.00 deferred from the period through {period_through} "
           + "to the one through {to_through}",
+      )
+    }
+    :extend(last_day) => {
+      warning = @warning else return false
+      if last_day <= warning.last_day { return false }
+      @warning = Warning { ..warning, last_day }
+      @note(
+        :extension(Extension { last_day: on_day(last_day) }),
+        "make-up period extended to {on_day(last_day)}",
       )
     }
   }
@@ -206,6 +216,7 @@ pub fn Clerk.event_for(self, step: Step) -> Event {
       to_through: @end_of(to),
       amount: Money(amount),
     })
+    :extend(last_day) => :extension(Extension { last_day: on_day(last_day) })
   }
 }
 
@@ -234,24 +245,24 @@ fn Clerk.draw_concession(self, edit rng: random.Rng) -> Step {
     max(@shortfalls()[period] + rng.below(2), 1)
   }
 
-  match rng.below(3) {
+  match rng.below(5) {
     0 => :waive(period, amount)
+    1 | 2 => :extend((@warning?.last_day else @day) - 1 + rng.below(8))
     else => :put_off(period, max(@period_ends.size - rng.below(3), 0), amount)
   }
 }
 
-fn Clerk.make_up_for(self, warning: Warning) -> MakeUp {
-  last_day = on_day(warning.day + @make_up_days)
-  MakeUp { period: warning.period, noticed: on_day(warning.day), last_day }
+fn Warning.make_up(self) -> MakeUp {
+  MakeUp { period: @period, noticed: on_day(@day), last_day: on_day(@last_day) }
 }
 
 fn Clerk.standing(self) -> Standing {
   if @loss is some(loss) {
-    return :ended(Lapse { make_up: @make_up_for(loss.warning), shortfall: Money(loss.shortfall) })
+    return :ended(Lapse { make_up: loss.warning.make_up(), shortfall: Money(loss.shortfall) })
   }
 
   warning = @warning else return :exclusive
-  :making_up(@make_up_for(warning), Money(@shortfalls()[warning.period]))
+  :making_up(warning.make_up(), Money(@shortfalls()[warning.period]))
 }
 
 pub fn expect_agreement(right: Right, clerk: Clerk) {

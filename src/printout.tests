@@ -26,7 +26,7 @@ pub fn summary_of(office: Office, at: Int) -> List<Text> {
   title = "{right_id(at)}: D{at}, {desk.product_line} in {desk.market.country}"
   warning = clerk.loss?.warning else clerk.warning else return [title, "Exclusive."]
 
-  last_day = on_day(warning.day + clerk.make_up_days)
+  last_day = on_day(warning.last_day)
   standing = if clerk.loss is some(loss) {
     "Not exclusive. The make-up period closed on {last_day}, {loss.shortfall}.00 short."
   } else {

@@ -25,6 +25,8 @@ pub type Refusal =
   | deferral_not_later
   | deferral_to_the_past(through: Date)
   | target_too_large
+  | no_make_up_is_running
+  | extension_not_later(last_day: Date)
 
 pub fn Refusal.message(self) -> Text {
   match self {
@@ -53,5 +55,7 @@ pub fn Refusal.message(self) -> Text {
     :deferral_to_the_past(through) =>
       "nothing can be deferred to the period through {through}, which is over"
     :target_too_large => "the later period's target would be more than can be counted"
+    :no_make_up_is_running => "no make-up period is running"
+    :extension_not_later(last_day) => "the make-up period already runs through {last_day}"
   }
 }

@@ -116,6 +116,7 @@ fn describe(terms: Terms) -> Text {
       "{figure(waiver.amount)} waived for the period through {waiver.period_through}"
     :deferral(deferral) => "{figure(deferral.amount)} deferred from the period through "
       + "{deferral.period_through} to the one through {deferral.to_through}"
+    :extension(extension) => "make-up period extended to {extension.last_day}"
   }
 }
 

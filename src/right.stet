@@ -2,7 +2,7 @@
 import json { Json }
 import time { Date }
 import ./calendar { Calendar, Days, MakeUp, Target }
-import ./concession { Concession, Deferral, Terms, Waiver }
+import ./concession { Concession, Deferral, Extension, Terms, Waiver }
 import ./measure { Measure }
 import ./money { Amount, Money }
 import ./purchases { Order, Purchases, ReturnReason, Shipment }
@@ -20,6 +20,7 @@ pub type Event =
   | notice(Notice)
   | waiver(Waiver)
   | deferral(Deferral)
+  | extension(Extension)
 
 pub Event is Json {
   tag = :member("type")
@@ -284,6 +285,7 @@ pub fn Right.record(edit self, event: Event) fails Refusal {
     :notice(notice) => @give_notice(notice)
     :waiver(waiver) => @waive(waiver)
     :deferral(deferral) => @defer(deferral)
+    :extension(extension) => @extend(extension)
   }
 
   if event is not :notice(_) {
@@ -336,6 +338,13 @@ fn Right.period_owing(self, through: Date, amount: Amount) -> Size {
   if amount > shortfall { fail Refusal.more_than_the_shortfall(shortfall) }
 
   period
+}
+
+fn Right.extend(edit self, extension: Extension) {
+  if not @is_exclusive() { fail Refusal.not_exclusive }
+
+  @calendar.extend_make_up(@today, extension.last_day)
+  @concessions.push(Concession { date: @today, terms: :extension(extension) })
 }
 
 pub fn Right.standing(self) -> Standing {
@@ -478,6 +487,8 @@ pub spec fn Right.accepts(self, event: Event) -> Bool {
     :notice(notice) => @accepts_notice(notice)
     :waiver(waiver) => @lapse is none and @owes(waiver.period_through, waiver.amount)
     :deferral(deferral) => @lapse is none and @accepts_deferral(deferral)
+    :extension(extension) => @lapse is none
+      and any make_up in @calendar.make_ups { @today <= make_up.last_day < extension.last_day }
   }
 }
 
@@ -535,6 +546,7 @@ spec fn Right.has_kept(self, event: Event, was: Right) -> Bool {
       and now.returned == before.returned + goods.amount
     :waiver(waiver) => @has_listed(:waiver(waiver), was)
     :deferral(deferral) => @has_listed(:deferral(deferral), was)
+    :extension(extension) => @has_listed(:extension(extension), was)
   }
 }
 
@@ -553,7 +565,7 @@ spec fn Right.is_up_to_exporter(self, event: Event, day: Date) -> Bool {
       and order.due <= @today
       and order.due < day
     :grant(_) | :target(_) | :order(_) | :cancellation(_) | :notice(_) => false
-    :waiver(_) | :deferral(_) => false
+    :waiver(_) | :deferral(_) | :extension(_) => false
   }
 }
 

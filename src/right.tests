@@ -381,3 +381,13 @@ test "a deferral can raise a target to the largest amount, and no further" {
   expect right.record(:deferral(Deferral { ..deferral, amount: 0.01 })) fails :target_too_large
   expect right.shortfalls() == [99, 100, money.largest, 0]
 }
+
+test "an extension can be repeated, up to the calendar's last day" {
+  var right = warned_right()
+  right.record(:extension(Extension { last_day: date("2026-03-12") }))
+  right.on("2026-03-12")
+  right.record(:extension(Extension { last_day: date("9999-12-31") }))
+  right.on("9999-12-31")
+  right.buy("A", 1)
+  expect right.standing() is :making_up(_, 29)
+}
