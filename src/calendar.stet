@@ -9,7 +9,12 @@ pub type Days = Int where it >= 1, "must be at least 1"
 
 // The chance to make up one period's shortfall. It begins the day after the notice, but the
 // notice also covers earlier days, as `Calendar.covers` says.
-pub data MakeUp { period: Size, noticed: Date, last_day: Date } where noticed < last_day
+pub data MakeUp {
+  period: Size,
+  noticed: Date,
+  last_day: Date,
+  is_withdrawn: Bool = false,  // If so, `last_day` is the withdrawal's date, and nothing is judged.
+} where noticed < last_day or (is_withdrawn and noticed == last_day)
 
 // Periods are numbered from 0, and each begins the day after the one before it. One more follows
 // the last target, so that a purchase has a period even while the next target is being negotiated.
@@ -86,8 +91,9 @@ internal fn Calendar.add_make_up(edit self, today: Date, period: Size, days: Day
   }
 
   if today <= @targets[period].through { fail Refusal.period_not_over }
-  if @unfinished_make_up(today) is some(running) {
-    fail Refusal.make_up_is_running(running.last_day)
+  if @make_ups.last() is some(latest) and today <= latest.last_day {
+    if latest.is_withdrawn { fail Refusal.notice_withdrawn_today }
+    fail Refusal.make_up_is_running(latest.last_day)
   }
 
   last_day = today.plus_days(days) else fail Refusal.make_up_past_the_calendar
@@ -101,12 +107,20 @@ internal fn Calendar.extend_make_up(edit self, today: Date, last_day: Date) {
   @make_ups[@make_ups.size - 1] = MakeUp { ..running, last_day }
 }
 
+// Stops the running make-up period with today, and returns the date of its notice.
+internal fn Calendar.withdraw_notice(edit self, today: Date) -> Date {
+  running = @unfinished_make_up(today) else fail Refusal.no_make_up_is_running
+
+  @make_ups[@make_ups.size - 1] = MakeUp { ..running, last_day: today, is_withdrawn: true }
+  running.noticed
+}
+
 pub fn Calendar.unfinished_make_up(self, today: Date) -> MakeUp? {
   claim (result is not none) == any make_up in @make_ups { today <= make_up.last_day }
   claim result is none or result == @make_ups.last()
 
   latest = try @make_ups.last()
-  if today <= latest.last_day { latest } else { none }
+  if today <= latest.last_day and not latest.is_withdrawn { latest } else { none }
 }
 
 // Returns each period's target, which is 0 for the one that follows the last target.

@@ -57,6 +57,8 @@ pub fn extension(day: Str, last_day: Str) -> Text {
   entry(day, "'extension','last_day':'{last_day}'")
 }
 
+pub fn withdrawal(day: Str) -> Text { entry(day, "'withdrawal'") }
+
 // Six lines, with 30 make-up days, targets of 100 for 2025 to 2027, and 80 bought in 2025.
 pub fn short_by_20() -> Text {
   targets = ["2025-12-31", "2026-12-31", "2027-12-31"].map(target).join("")

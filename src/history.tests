@@ -61,6 +61,7 @@ fn fields_for(clerk: Clerk, step: Step) -> List<Text> {
       amount_field(amount),
     ]
     :extend(last_day) => [field("type", "extension"), field("last_day", "{on_day(last_day)}")]
+    :withdraw => [field("type", "withdrawal")]
   }
 }
 

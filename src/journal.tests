@@ -92,6 +92,12 @@ test "an entry that can't be true is named, with the reason" {
   expect problem_on("2026-03-12", [notice]) == "4: the right is no longer exclusive"
 }
 
+test "a withdrawal has no fields of its own" {
+  expect problem_on("2026-02-01", [`"withdrawal"`]) == "nothing"
+  expect problem_on("2026-02-01", [`"withdrawal","amount":5`])
+    == "4: the name at column 54 isn't allowed here"
+}
+
 test "a make-up period that no calendar can hold is refused" {
   journal = journal_with([]).replace(":60}", ":{Int.max_value()}}")
   expect replay(journal, date("2026-01-10")) fails BadLine { number: 3, .. }

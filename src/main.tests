@@ -364,7 +364,7 @@ fn expect_refusal(more: [Text], reason: Str) {
 fn the_notice() -> Text { entries.notice("2026-01-10", 2025) }
 
 test "a make-up period runs to its last day though its whole shortfall is waived" with scenarios {
-  journal = [
+  journal: List<Text> = [
     the_notice(),
     entries.waiver("2026-01-20", 2025, 20),
     entries.goods_return("2026-02-01", "2025-04-01", 3, "unwanted"),
@@ -373,6 +373,11 @@ test "a make-up period runs to its last day though its whole shortfall is waived
     expect standing_on("2026-01-20") == "Exclusive, with 0.00 left to make up by 2026-02-09."
     expect standing_on("2026-02-10")
       == "Not exclusive. The make-up period closed on 2026-02-09, 3.00 short."
+  })
+
+  with_entries(journal + [entries.withdrawal("2026-02-09")], () => {
+    expect standing_on("2026-02-10") == "Exclusive."
+    expect figures_on("2026-02-10", :shortfall) == "3 100 100"
   })
 }
 
@@ -513,4 +518,81 @@ test "an extension needs a running make-up period, and a later last day" with sc
     ("2026-02-10", "2026-03-11", "the right is no longer exclusive"),
   )
   expect_refusal([the_notice(), entries.extension(day, last_day)], reason)
+}
+
+test "a withdrawn notice keeps its days through that date, and gives up the rest" with scenarios {
+  journal: List<Text> = [
+    entries.purchase("2026-01-05", 5),
+    the_notice(),
+    entries.order("2026-01-12", "A", due: "2026-01-25", amount: 6),
+    entries.extension("2026-01-15", last_day: "2026-03-11"),
+    entries.withdrawal("2026-01-20"),
+    entries.purchase("2026-01-20", 4),
+  ]
+  with_entries(journal, () => {
+    for day in ["2026-01-20", "2026-02-10"] {
+      expect standing_on(day) == "Exclusive."
+      expect figures_on(day, :shipped) == "89 0 0"
+      expect report_on(day).last_items(2) == [
+        "2026-01-15: make-up period extended to 2026-03-11.",
+        "2026-01-20: notice of 2026-01-10 withdrawn.",
+      ]
+    }
+
+    expect figures_on("2026-01-20", :shortfall) == "11 100 100"
+    expect figures_on("2026-02-10", :shortfall) == "11 94 100"
+    expect figures_on("2026-02-10", :unsupplied) == "0 6 0"
+  })
+
+  with_entries(journal + [entries.notice("2026-03-01", 2025)], () => {
+    expect standing_on("2026-03-01") == "Exclusive, with 5.00 left to make up by 2026-03-31."
+  })
+}
+
+test "a withdrawn notice is over, and a fresh one has to wait for the next day" with scenarios {
+  journal: List<Text> = [the_notice(), entries.withdrawal("2026-01-10")]
+  (entry, reason) = each(
+    (entries.withdrawal("2026-01-10"), "no make-up period is running"),
+    (entries.extension("2026-01-10", last_day: "2026-03-11"), "no make-up period is running"),
+    (the_notice(), "a fresh notice can't be given until the day after a withdrawal"),
+  )
+  expect_refusal(journal + [entry], reason)
+
+  with_entries(journal + [entries.notice("2026-01-11", 2025)], () => {
+    expect standing_on("2026-01-11") == "Exclusive, with 20.00 left to make up by 2026-02-10."
+  })
+}
+
+test "nothing is deferred to a period that's over" with scenarios {
+  journal = [
+    the_notice(),
+    entries.withdrawal("2026-01-10"),
+    entries.deferral("2027-01-01", 2025, to: 2026, amount: 5),
+  ]
+  expect_refusal(journal, "nothing can be deferred to the period through 2026-12-31, which is over")
+}
+
+test "a make-up period that has closed can't be withdrawn or extended" with scenarios {
+  entry =
+    each(entries.withdrawal("2026-02-10"), entries.extension("2026-02-10", last_day: "2026-03-11"))
+  expect_refusal([the_notice(), entry], "the right is no longer exclusive")
+
+  made_up = entries.purchase("2026-02-01", 20)
+  expect_refusal([the_notice(), made_up, entry], "no make-up period is running")
+}
+
+// NOTES.md has this as an open question.
+test "a fresh notice allows the grant's days, though a withdrawn one had more" with scenarios {
+  journal = [
+    the_notice(),
+    entries.extension("2026-01-15", last_day: "2026-06-30"),
+    entries.withdrawal("2026-01-20"),
+    entries.notice("2026-01-21", 2025),
+    entries.purchase("2026-03-01", 20),
+  ]
+  with_entries(journal, () => {
+    expect standing_on("2026-02-21")
+      == "Not exclusive. The make-up period closed on 2026-02-20, 20.00 short."
+    expect figures_on("2026-03-01", :shipped) == "80 20 0"
+  })
 }

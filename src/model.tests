@@ -24,6 +24,7 @@ pub type Step =
   | waive(period: Int, amount: Int)
   | put_off(period: Int, to: Int, amount: Int)
   | extend(last_day: Int)
+  | withdraw
 
 pub data Page { target: Int = 0, shipped: Int = 0, returned: Int = 0, unsupplied: Int = 0 }
 pub data Owed { due: Int, open: Int, short: Int = 0, relieved: Int? = none }
@@ -43,13 +44,14 @@ pub data Clerk {
   orders: List<Owed> = [],
   shipments: List<Sent> = [],
   warning: Warning? = none,
+  dropped_today: Warning? = none,
   loss: Loss? = none,
   memos: List<Memo> = [],
 }
 
 pub fn Clerk.is_exclusive(self) -> Bool { @loss is none }
 
-fn Clerk.open_page(self) -> Int { @warning?.period else @current }
+fn Clerk.open_page(self) -> Int { @warning?.period else @dropped_today?.period else @current }
 
 // Moves all that's on the current period's page. What an earlier notice took is no longer there.
 fn Clerk.move_back(edit self, missed: Int) {
@@ -95,6 +97,7 @@ pub fn Clerk.close_day(edit self) {
     @warning = none
   }
 
+  @dropped_today = none
   if @period_ends.has(@day) { @current += 1 }
   @day += 1
 }
@@ -142,7 +145,7 @@ pub fn Clerk.enter(edit self, step: Step) -> Bool {
     }
     :notice(period) => {
       if not @is_exclusive() or @warning is not none or period >= @current { return false }
-      if @shortfalls()[period] == 0 { return false }
+      if @dropped_today is not none or @shortfalls()[period] == 0 { return false }
       @warning = Warning { period, day: @day, last_day: @day + @make_up_days }
       @move_back(period)
     }
@@ -175,6 +178,11 @@ pub fn Clerk.enter(edit self, step: Step) -> Bool {
         :extension(Extension { last_day: on_day(last_day) }),
         "make-up period extended to {on_day(last_day)}",
       )
+    }
+    :withdraw => {
+      warning = @warning.take() else return false
+      @dropped_today = warning
+      @note(:withdrawal(on_day(warning.day)), "notice of {on_day(warning.day)} withdrawn")
     }
   }
 
@@ -217,6 +225,7 @@ pub fn Clerk.event_for(self, step: Step) -> Event {
       amount: Money(amount),
     })
     :extend(last_day) => :extension(Extension { last_day: on_day(last_day) })
+    :withdraw => :withdrawal
   }
 }
 
@@ -224,7 +233,7 @@ pub fn Clerk.event_for(self, step: Step) -> Event {
 pub fn Clerk.draw_step(self, edit rng: random.Rng) -> Step {
   order = max(@orders.size - rng.below(5), 0)
   amount = 1 + rng.below(3)
-  match rng.below(14) {
+  match rng.below(15) {
     0 => :target(@day - 1 + rng.below(9), rng.below(30))
     1..=3 => :order(@day - 1 + rng.below(7), amount * 2)
     4..=6 => :ship(order, amount)
@@ -245,9 +254,12 @@ fn Clerk.draw_concession(self, edit rng: random.Rng) -> Step {
     max(@shortfalls()[period] + rng.below(2), 1)
   }
 
-  match rng.below(5) {
+  last = max(@period_ends.size - 1, 0)
+  match rng.below(10) {
     0 => :waive(period, amount)
     1 | 2 => :extend((@warning?.last_day else @day) - 1 + rng.below(8))
+    3 | 4 => :withdraw
+    5..=8 => :put_off(min(period, max(last - 1, 0)), last, amount)  // This is likelier to be valid.
     else => :put_off(period, max(@period_ends.size - rng.below(3), 0), amount)
   }
 }
@@ -286,7 +298,7 @@ fn run_both(seed: u64) -> Book {
   var rng = random.new(seed), clerk = Clerk { make_up_days }, book = Book.new(on_day(0))
   grant = Grant { distributor: "Hoa Sen", country: "VN", product_line: "skincare", make_up_days }
   book.record("R", :grant(grant))
-  for _ in 0..150 {
+  for _ in 0..180 {
     if rng.below(5) == 0 {
       // The book skips the days between, which the clerk closes one at a time.
       for _ in 0..=rng.below(3) { clerk.close_day() }
@@ -316,4 +328,21 @@ test "the runs include both make-up periods that save a right and ones that end 
   }
 
   expect saved >= 20 and ended >= 20
+}
+
+test "the runs include each concession, in rights that last and in rights that end" {
+  is_exclusive = each(true, false)
+  var taken = List<Terms>()
+  for seed in 0..200 {
+    book = run_both(u64(seed))
+    right = book.rights["R"]
+    if right.is_exclusive() == is_exclusive {
+      taken.append(right.concessions.map(each => each.terms))
+    }
+  }
+
+  expect taken.count(terms => terms is :waiver(_)) >= 20
+  expect taken.count(terms => terms is :deferral(_)) >= 20
+  expect taken.count(terms => terms is :extension(_)) >= 20
+  expect taken.count(terms => terms is :withdrawal(_)) >= 20
 }

@@ -27,6 +27,7 @@ pub type Refusal =
   | target_too_large
   | no_make_up_is_running
   | extension_not_later(last_day: Date)
+  | notice_withdrawn_today
 
 pub fn Refusal.message(self) -> Text {
   match self {
@@ -57,5 +58,6 @@ pub fn Refusal.message(self) -> Text {
     :target_too_large => "the later period's target would be more than can be counted"
     :no_make_up_is_running => "no make-up period is running"
     :extension_not_later(last_day) => "the make-up period already runs through {last_day}"
+    :notice_withdrawn_today => "a fresh notice can't be given until the day after a withdrawal"
   }
 }

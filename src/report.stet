@@ -117,6 +117,7 @@ fn describe(terms: Terms) -> Text {
     :deferral(deferral) => "{figure(deferral.amount)} deferred from the period through "
       + "{deferral.period_through} to the one through {deferral.to_through}"
     :extension(extension) => "make-up period extended to {extension.last_day}"
+    :withdrawal(noticed) => "notice of {noticed} withdrawn"
   }
 }
 

@@ -21,6 +21,7 @@ pub type Event =
   | waiver(Waiver)
   | deferral(Deferral)
   | extension(Extension)
+  | withdrawal
 
 pub Event is Json {
   tag = :member("type")
@@ -286,6 +287,7 @@ pub fn Right.record(edit self, event: Event) fails Refusal {
     :waiver(waiver) => @waive(waiver)
     :deferral(deferral) => @defer(deferral)
     :extension(extension) => @extend(extension)
+    :withdrawal => @withdraw_notice()
   }
 
   if event is not :notice(_) {
@@ -345,6 +347,13 @@ fn Right.extend(edit self, extension: Extension) {
 
   @calendar.extend_make_up(@today, extension.last_day)
   @concessions.push(Concession { date: @today, terms: :extension(extension) })
+}
+
+fn Right.withdraw_notice(edit self) {
+  if not @is_exclusive() { fail Refusal.not_exclusive }
+
+  noticed = @calendar.withdraw_notice(@today)
+  @concessions.push(Concession { date: @today, terms: :withdrawal(noticed) })
 }
 
 pub fn Right.standing(self) -> Standing {
@@ -487,8 +496,12 @@ pub spec fn Right.accepts(self, event: Event) -> Bool {
     :notice(notice) => @accepts_notice(notice)
     :waiver(waiver) => @lapse is none and @owes(waiver.period_through, waiver.amount)
     :deferral(deferral) => @lapse is none and @accepts_deferral(deferral)
-    :extension(extension) => @lapse is none
-      and any make_up in @calendar.make_ups { @today <= make_up.last_day < extension.last_day }
+    :extension(extension) => @lapse is none and any make_up in @calendar.make_ups {
+      not make_up.is_withdrawn and @today <= make_up.last_day < extension.last_day
+    }
+    :withdrawal => @lapse is none and any make_up in @calendar.make_ups {
+      not make_up.is_withdrawn and @today <= make_up.last_day
+    }
   }
 }
 
@@ -547,6 +560,8 @@ spec fn Right.has_kept(self, event: Event, was: Right) -> Bool {
     :waiver(waiver) => @has_listed(:waiver(waiver), was)
     :deferral(deferral) => @has_listed(:deferral(deferral), was)
     :extension(extension) => @has_listed(:extension(extension), was)
+    :withdrawal => was.calendar.make_ups.last() is some(make_up)
+      and @has_listed(:withdrawal(make_up.noticed), was)
   }
 }
 
@@ -565,7 +580,7 @@ spec fn Right.is_up_to_exporter(self, event: Event, day: Date) -> Bool {
       and order.due <= @today
       and order.due < day
     :grant(_) | :target(_) | :order(_) | :cancellation(_) | :notice(_) => false
-    :waiver(_) | :deferral(_) | :extension(_) => false
+    :waiver(_) | :deferral(_) | :extension(_) | :withdrawal => false
   }
 }
 
