@@ -36,11 +36,13 @@ pub type Calendar {
     every earlier in 0..later { @make_ups[earlier].last_day < @make_ups[later].noticed }
   }
 
-  // A day that a notice has taken never moves again.
+  // A day that a notice has taken never moves again, unless it's after that notice's withdrawal.
   claim every method {
     every day: Date {
       was = (old self).period_for(day)
-      was == (old self).period_on(day) or @period_for(day) == was
+      is_given_up =
+        @make_ups.last() is some(latest) and latest.is_withdrawn and latest.last_day < day
+      was == (old self).period_on(day) or @period_for(day) == was or is_given_up
     }
   }
 
@@ -67,6 +69,7 @@ internal fn Calendar.add_target(edit self, today: Date, target: Target) {
 
 internal fn Calendar.reduce_target(edit self, period: Size, amount: Amount) {
   require period < @targets.size, amount <= @targets[period].amount
+  claim every day: Date { @period_for(day) == (old self).period_for(day) }
 
   @targets[period].amount -= amount
 }
@@ -74,6 +77,7 @@ internal fn Calendar.reduce_target(edit self, period: Size, amount: Amount) {
 // Moves a part of one period's target to a later one's.
 internal fn Calendar.defer(edit self, today: Date, from: Size, to: Size, amount: Amount) {
   require from < @targets.size, to < @targets.size, amount <= @targets[from].amount
+  claim every day: Date { @period_for(day) == (old self).period_for(day) }
 
   if to <= from { fail Refusal.deferral_not_later }
   if @targets[to].through < today { fail Refusal.deferral_to_the_past(@targets[to].through) }
@@ -101,6 +105,8 @@ internal fn Calendar.add_make_up(edit self, today: Date, period: Size, days: Day
 }
 
 internal fn Calendar.extend_make_up(edit self, today: Date, last_day: Date) {
+  claim @has_kept_days_through(today, old self)
+
   running = @unfinished_make_up(today) else fail Refusal.no_make_up_is_running
   if last_day <= running.last_day { fail Refusal.extension_not_later(running.last_day) }
 
@@ -109,6 +115,9 @@ internal fn Calendar.extend_make_up(edit self, today: Date, last_day: Date) {
 
 // Stops the running make-up period with today, and returns the date of its notice.
 internal fn Calendar.withdraw_notice(edit self, today: Date) -> Date {
+  proved require every make_up in @make_ups { make_up.noticed <= today }
+  claim @has_kept_days_through(today, old self)
+
   running = @unfinished_make_up(today) else fail Refusal.no_make_up_is_running
 
   @make_ups[@make_ups.size - 1] = MakeUp { ..running, last_day: today, is_withdrawn: true }
@@ -116,7 +125,12 @@ internal fn Calendar.withdraw_notice(edit self, today: Date) -> Date {
 }
 
 pub fn Calendar.unfinished_make_up(self, today: Date) -> MakeUp? {
-  claim (result is not none) == any make_up in @make_ups { today <= make_up.last_day }
+  claim if @make_ups.last() is some(latest) and latest.is_withdrawn {
+    result is none
+  } else {
+    (result is not none) == any make_up in @make_ups { today <= make_up.last_day }
+  }
+
   claim result is none or result == @make_ups.last()
 
   latest = try @make_ups.last()
@@ -175,4 +189,28 @@ pub spec fn Calendar.has_moved_days_for(self, make_up: MakeUp, was: Calendar) ->
   every day: Date {
     @period_for(day) == if was.covers(make_up, day) { make_up.period } else { was.period_for(day) }
   }
+}
+
+// Whether each day through `last` counts toward the period that it did in `was`.
+pub spec fn Calendar.has_kept_days_through(self, last: Date, was: Calendar) -> Bool {
+  every day: Date {
+    if day <= last { @period_for(day) == was.period_for(day) }
+  }
+}
+
+// Whether the latest make-up period now ends as given, and the others are as they were.
+pub spec fn Calendar.has_moved_last_day(
+  self,
+  last_day: Date,
+  is_withdrawn: Bool,
+  was: Calendar,
+) -> Bool {
+  @make_ups.size == was.make_ups.size
+    and (every earlier in 0..@make_ups.size - 1 { @make_ups[earlier] == was.make_ups[earlier] })
+    and @make_ups.last() is some(now)
+    and was.make_ups.last() is some(before)
+    and now.period == before.period
+    and now.noticed == before.noticed
+    and now.last_day == last_day
+    and now.is_withdrawn == is_withdrawn
 }

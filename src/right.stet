@@ -59,9 +59,11 @@ pub type Right {
   pub readonly concessions: List<Concession> = [],  // In the order that they were taken.
   pub readonly lapse: Lapse? = none,
 }
-  // Every notice has been given, and allows all the days that were agreed.
+  // Every notice has been given, and allows all the days that were agreed or has been withdrawn.
   claim every make_up in @calendar.make_ups {
-    make_up.noticed <= @today and make_up.noticed.plus_days(@grant.make_up_days) == make_up.last_day
+    make_up.noticed <= @today
+      and make_up.noticed.plus_days(@grant.make_up_days) is some(agreed)
+      and if make_up.is_withdrawn { make_up.last_day <= @today } else { agreed <= make_up.last_day }
   }
 
   // A right that isn't exclusive was given a notice, and the make-up period is over.
@@ -136,9 +138,11 @@ pub fn Right.record(edit self, event: Event) fails Refusal {
   // Only time can end exclusivity.
   claim @lapse == old @lapse
 
-  // An entry changes either the calendar or the purchases, and nothing else.
+  // An entry changes either the calendar or the purchases, and only a concession is also listed.
   claim if event is :target(_) | :notice(_) {
     identical(self, Right { ..old self, calendar: @calendar })
+  } else if event.is_concession() {
+    identical(self, Right { ..old self, calendar: @calendar, concessions: @concessions })
   } else {
     identical(self, Right { ..old self, purchases: @purchases })
   }
@@ -172,11 +176,14 @@ pub fn Right.record(edit self, event: Event) fails Refusal {
   // It never adds to the shortfall of a period that's over, then or as of any other day.
   claim if event is :notice(_) { @has_spared_the_past_of(old self) }
 
-  // Only a notice starts a make-up period, and only for a period that's short.
-  claim if @calendar.make_ups != old @calendar.make_ups {
+  // Only a notice starts a make-up period, with the grant's days, and for a period that's short.
+  claim if @calendar.make_ups != old @calendar.make_ups
+      and event is not :extension(_) | :withdrawal {
     event is :notice(notice)
       and @calendar.make_ups.last() is some(make_up)
       and make_up.noticed == @today
+      and @today.plus_days(@grant.make_up_days) == make_up.last_day
+      and not make_up.is_withdrawn
       and @calendar.targets[make_up.period].through == notice.period_through
       and (old self).measures()[make_up.period].shortfall() > 0
   }
@@ -317,6 +324,10 @@ fn Right.give_notice(edit self, notice: Notice) {
 }
 
 fn Right.waive(edit self, waiver: Waiver) {
+  claim succeeds == (old self).accepts(:waiver(waiver))
+  claim if fails { identical(self, old self) } else { @has_kept(:waiver(waiver), old self) }
+  claim @calendar.has_kept_days_through(@today, old @calendar)
+
   if not @is_exclusive() { fail Refusal.not_exclusive }
   period = @period_owing(waiver.period_through, waiver.amount)
 
@@ -325,6 +336,10 @@ fn Right.waive(edit self, waiver: Waiver) {
 }
 
 fn Right.defer(edit self, deferral: Deferral) {
+  claim succeeds == (old self).accepts(:deferral(deferral))
+  claim if fails { identical(self, old self) } else { @has_kept(:deferral(deferral), old self) }
+  claim @calendar.has_kept_days_through(@today, old @calendar)
+
   if not @is_exclusive() { fail Refusal.not_exclusive }
   from = @period_owing(deferral.period_through, deferral.amount)
   to = @calendar.period_ending(deferral.to_through)
@@ -343,6 +358,10 @@ fn Right.period_owing(self, through: Date, amount: Amount) -> Size {
 }
 
 fn Right.extend(edit self, extension: Extension) {
+  claim succeeds == (old self).accepts(:extension(extension))
+  claim if fails { identical(self, old self) } else { @has_kept(:extension(extension), old self) }
+  claim @calendar.has_kept_days_through(@today, old @calendar)
+
   if not @is_exclusive() { fail Refusal.not_exclusive }
 
   @calendar.extend_make_up(@today, extension.last_day)
@@ -350,6 +369,10 @@ fn Right.extend(edit self, extension: Extension) {
 }
 
 fn Right.withdraw_notice(edit self) {
+  claim succeeds == (old self).accepts(:withdrawal)
+  claim if fails { identical(self, old self) } else { @has_kept(:withdrawal, old self) }
+  claim @calendar.has_kept_days_through(@today, old @calendar)
+
   if not @is_exclusive() { fail Refusal.not_exclusive }
 
   noticed = @calendar.withdraw_notice(@today)
@@ -359,8 +382,9 @@ fn Right.withdraw_notice(edit self) {
 pub fn Right.standing(self) -> Standing {
   claim (result is :ended(_)) == not @is_exclusive()
   claim if result is :ended(lapse) { @lapse == lapse }
-  claim (result is :making_up(_, _))
-    == any make_up in @calendar.make_ups { make_up.noticed <= @today <= make_up.last_day }
+  claim (result is :making_up(_, _)) == any make_up in @calendar.make_ups {
+    not make_up.is_withdrawn and make_up.noticed <= @today <= make_up.last_day
+  }
 
   // What's left to make up is the missed period's shortfall.
   claim if result is :making_up(make_up, still_to_buy) {
@@ -557,16 +581,31 @@ spec fn Right.has_kept(self, event: Event, was: Right) -> Bool {
     :goods_return(goods) => @purchases.shipments.get(goods.shipment) is some(now)
       and was.purchases.shipments.get(goods.shipment) is some(before)
       and now.returned == before.returned + goods.amount
-    :waiver(waiver) => @has_listed(:waiver(waiver), was)
-    :deferral(deferral) => @has_listed(:deferral(deferral), was)
-    :extension(extension) => @has_listed(:extension(extension), was)
+    :waiver(waiver) =>
+      @has_conceded(:waiver(waiver), was) and @calendar.make_ups == was.calendar.make_ups
+    :deferral(deferral) =>
+      @has_conceded(:deferral(deferral), was) and @calendar.make_ups == was.calendar.make_ups
+    :extension(extension) => @has_conceded(:extension(extension), was)
+      and @calendar.has_moved_last_day(extension.last_day, is_withdrawn: false, was: was.calendar)
     :withdrawal => was.calendar.make_ups.last() is some(make_up)
-      and @has_listed(:withdrawal(make_up.noticed), was)
+      and @has_conceded(:withdrawal(make_up.noticed), was)
+      and @calendar.has_moved_last_day(@today, is_withdrawn: true, was: was.calendar)
   }
 }
 
-spec fn Right.has_listed(self, terms: Terms, was: Right) -> Bool {
+// Whether a concession has been listed since `was`, and the targets have changed by just its terms.
+spec fn Right.has_conceded(self, terms: Terms, was: Right) -> Bool {
   @concessions == was.concessions + [Concession { date: @today, terms }]
+    and @calendar.targets.size == was.calendar.targets.size
+    and every period, before in was.calendar.targets {
+      now = @calendar.targets[period]
+      now.through == before.through
+        and now.amount == before.amount + terms.change_to_target(before.through)
+    }
+}
+
+spec fn Event.is_concession(self) -> Bool {
+  self is :waiver(_) | :deferral(_) | :extension(_) | :withdrawal
 }
 
 // Whether an event only says how well the exporter filled an order. For a shipment, `day` has to
