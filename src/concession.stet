@@ -1,5 +1,6 @@
 // What the exporter can agree with a distributor, to settle a target that it misses.
 import time { Date }
+import ./calendar { MakeUp }
 import ./money { Amount, Money }
 
 pub data Waiver { period_through: Date, amount: Amount }
@@ -21,5 +22,19 @@ pub spec fn Terms.change_to_target(self, through: Date) -> Money {
     :deferral(deferral) if through == deferral.period_through => -deferral.amount
     :deferral(deferral) if through == deferral.to_through => deferral.amount
     else => 0
+  }
+}
+
+// Whether the latest make-up period either came after a concession, or abides by it.
+pub spec fn Concession.is_honored_by(self, latest: MakeUp?) -> Bool {
+  match @terms {
+    :withdrawal(noticed) => latest is some(make_up)
+      and (noticed < make_up.noticed or (noticed == make_up.noticed and make_up.is_withdrawn))
+    :extension(extension) => latest is some(make_up)
+      and @date <= make_up.last_day
+      and (@date < make_up.noticed
+        or extension.last_day <= make_up.last_day
+        or make_up.is_withdrawn)
+    :waiver(_) | :deferral(_) => true
   }
 }

@@ -68,7 +68,24 @@ pub type Right {
 
   // A right that isn't exclusive was given a notice, and the make-up period is over.
   claim if @lapse is some(lapse) {
-    @calendar.make_ups.last() == lapse.make_up and lapse.make_up.last_day < @today
+    @calendar.make_ups.last() == lapse.make_up
+      and lapse.make_up.last_day < @today
+      and not lapse.make_up.is_withdrawn
+  }
+
+  // Nobody loses a right over a withdrawn notice, or within any extension of the one that ends it.
+  claim if @lapse is some(lapse) {
+    every agreed in @concessions {
+      match agreed.terms {
+        :withdrawal(noticed) => noticed != lapse.make_up.noticed
+        :extension(extension) => agreed.date < lapse.make_up.noticed or extension.last_day < @today
+        :waiver(_) | :deferral(_) => true
+      }
+    }
+  }
+
+  claim every agreed in @concessions {
+    agreed.date <= @today and agreed.is_honored_by(@calendar.make_ups.last())
   }
 
   claim every _, shipment in @purchases.shipments { shipment.counts_on <= @today }
@@ -81,6 +98,7 @@ pub fn Right.new(today: Date, grant: Grant) -> Right {
   claim result.territory == Territory(grant.country, grant.product_line)
   claim result.calendar.targets.is_empty() and result.calendar.make_ups.is_empty()
   claim result.purchases.orders.is_empty() and result.purchases.shipments.is_empty()
+  claim result.concessions.is_empty()
 
   Right { today, grant, territory: Territory(grant.country, grant.product_line) }
 }
@@ -161,7 +179,7 @@ pub fn Right.record(edit self, event: Event) fails Refusal {
     every period: Int { @shipped_toward(period) == (old self).shipped_toward(period) }
   }
 
-  claim if event is :target(_) {
+  claim if event is :target(_) or event.is_concession() {
     every period: Int {
       @counted(period, @today) == (old self).counted(period, @today)
     }
@@ -282,6 +300,13 @@ pub fn Right.record(edit self, event: Event) fails Refusal {
     }
   }
 
+  // The targets add up to those that were set, less what was waived.
+  claim @targets_and_waivers() - (old self).targets_and_waivers()
+    == if succeeds and event is :target(target) { target.amount } else { 0 }
+
+  // A concession adds to no surplus, and to the shortfall of no period that's over.
+  claim if event.is_concession() { @has_only_eased(old self) }
+
   match event {
     :grant(_) => fail Refusal.already_granted
     :target(target) => @calendar.add_target(@today, target)
@@ -300,6 +325,8 @@ pub fn Right.record(edit self, event: Event) fails Refusal {
   if event is not :notice(_) {
     proof purchases.same_past_same_totals(@purchases, @calendar, old @calendar, @today)
   }
+
+  proof if event.is_concession() { a_concession_only_eases(old self, self, event) }
 }
 
 fn Right.give_notice(edit self, notice: Notice) {
@@ -326,6 +353,7 @@ fn Right.give_notice(edit self, notice: Notice) {
 fn Right.waive(edit self, waiver: Waiver) {
   claim succeeds == (old self).accepts(:waiver(waiver))
   claim if fails { identical(self, old self) } else { @has_kept(:waiver(waiver), old self) }
+  claim @targets_and_waivers() == (old self).targets_and_waivers()
   claim @calendar.has_kept_days_through(@today, old @calendar)
 
   if not @is_exclusive() { fail Refusal.not_exclusive }
@@ -338,6 +366,7 @@ fn Right.waive(edit self, waiver: Waiver) {
 fn Right.defer(edit self, deferral: Deferral) {
   claim succeeds == (old self).accepts(:deferral(deferral))
   claim if fails { identical(self, old self) } else { @has_kept(:deferral(deferral), old self) }
+  claim @targets_and_waivers() == (old self).targets_and_waivers()
   claim @calendar.has_kept_days_through(@today, old @calendar)
 
   if not @is_exclusive() { fail Refusal.not_exclusive }
@@ -460,7 +489,10 @@ internal fn Right.with_entry(take self, event: Event) -> Right {
 }
 
 pub spec fn Right.has_the_entries_of(self, other: Right) -> Bool {
-  @grant == other.grant and @calendar == other.calendar and identical(@purchases, other.purchases)
+  @grant == other.grant
+    and @calendar == other.calendar
+    and identical(@purchases, other.purchases)
+    and @concessions == other.concessions
 }
 
 // Whether less than the missed period's target counts toward it when a make-up period closes.
@@ -485,8 +517,24 @@ spec fn Right.counted(self, period: Int, day: Date) -> Money {
 // How far a period is over its target as of a day. It's negative for a period that's short.
 spec fn Right.balance(self, period: Int, day: Date) -> Money {
   carried_in: Money = if period > 0 { max(@balance(period - 1, day), 0) } else { 0 }
-  target: Money = @calendar.targets.get(period)?.amount else 0
-  carried_in + @counted(period, day) - target
+  carried_in + @counted(period, day) - @target_of(period)
+}
+
+spec fn Right.target_of(self, period: Int) -> Money { @calendar.targets.get(period)?.amount else 0 }
+
+spec fn Right.targets_and_waivers(self) -> Money {
+  @calendar.targets.sum(target => target.amount)
+    + @concessions.sum(agreed => if agreed.terms is :waiver(waiver) { waiver.amount } else { 0 })
+}
+
+// Whether no surplus is larger today than in `was`, and no period that's over stands any worse.
+spec fn Right.has_only_eased(self, was: Right) -> Bool {
+  every period: Int {
+    @balance(period, @today) <= max(was.balance(period, @today), 0)
+      and if period < was.calendar.period_on(@today) {
+        was.balance(period, @today) <= @balance(period, @today)
+      }
+  }
 }
 
 // Whether every period that was over in `was` stands at least as well as it did there.
@@ -658,4 +706,49 @@ proof fn keeping_days_keeps_the_balance(was: Right, now: Right, period: Int, day
   prove was.counted(period, day) <= now.counted(period, day)
 
   if period > 0 { keeping_days_keeps_the_balance(was, now, period - 1, day) }
+}
+
+proof fn a_concession_only_eases(was: Right, now: Right, event: Event) {
+  require event.is_concession(),
+    was.accepts(event),
+    now.has_kept(event, was),
+    now.today == was.today
+  require every at: Int { now.counted(at, was.today) == was.counted(at, was.today) }
+  claim now.has_only_eased(was)
+
+  prove every at: Int {
+    was.target_of(at) - now.target_of(at) <= max(-was.balance(at, was.today), 0)
+  }
+
+  prove every at: Int {
+    if at < was.calendar.period_on(was.today) { now.target_of(at) <= was.target_of(at) }
+  }
+
+  prove every period: Int {
+    now.balance(period, was.today) <= max(was.balance(period, was.today), 0)
+      and if period < was.calendar.period_on(was.today) {
+        was.balance(period, was.today) <= now.balance(period, was.today)
+      }
+  } by {
+    cutting_shortfalls_only_eases(was, now, period, was.today)
+  }
+}
+
+// No target falls by more than its shortfall, and none rises in a period that's over.
+proof fn cutting_shortfalls_only_eases(was: Right, now: Right, period: Int, day: Date) {
+  require every at: Int { now.counted(at, day) == was.counted(at, day) }
+  require every at: Int {
+    was.target_of(at) - now.target_of(at) <= max(-was.balance(at, day), 0)
+  }
+
+  require every at: Int {
+    if at < was.calendar.period_on(day) { now.target_of(at) <= was.target_of(at) }
+  }
+
+  claim now.balance(period, day) <= max(was.balance(period, day), 0)
+  claim if period < was.calendar.period_on(day) {
+    was.balance(period, day) <= now.balance(period, day)
+  }
+
+  if period > 0 { cutting_shortfalls_only_eases(was, now, period - 1, day) }
 }
