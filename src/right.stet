@@ -716,14 +716,6 @@ proof fn a_concession_only_eases(was: Right, now: Right, event: Event) {
   require every at: Int { now.counted(at, was.today) == was.counted(at, was.today) }
   claim now.has_only_eased(was)
 
-  prove every at: Int {
-    was.target_of(at) - now.target_of(at) <= max(-was.balance(at, was.today), 0)
-  }
-
-  prove every at: Int {
-    if at < was.calendar.period_on(was.today) { now.target_of(at) <= was.target_of(at) }
-  }
-
   prove every period: Int {
     now.balance(period, was.today) <= max(was.balance(period, was.today), 0)
       and if period < was.calendar.period_on(was.today) {
