@@ -32,3 +32,30 @@ BEGIN {
 
 "$PROGRAM" may-appoint journal 2020-02-01 VN L0 > out
 grep -q 'closed on 2020-01-11, 1,000.00 short' out
+
+# Each notice is also extended and then withdrawn, and its shortfall deferred, or at last waived.
+awk 'function entry(day, rest) {
+  printf "{\"date\":\"%s-%s\",\"right\":\"R%d\",\"type\":%s}\n", month(m + 1), day, right, rest
+}
+function month(n) { return sprintf("%d-%02d", 2000 + int(n / 12), n % 12 + 1) }
+BEGIN {
+  for (right = 0; right <= 200; right++) {
+    for (m = 0; m < 240; m++) {
+      owed = "\"period_through\":\"" month(m) "-28\",\"amount\":1000"
+      entry("02", "\"extension\",\"last_day\":\"" month(m + 1) "-25\"")
+      if (m < 239) entry("03", "\"deferral\"," owed ",\"to_through\":\"" month(m + 1) "-28\"")
+      else entry("03", "\"waiver\"," owed)
+      entry("15", "\"withdrawal\"")
+    }
+  }
+}' >> journal
+
+"$PROGRAM" report journal 2020-02-01 > out
+[ "$(grep -c '^Exclusive\.$' out)" = 201 ]
+[ "$(grep -c '^  [0-9-]*: ' out)" = $((201 * 240 * 3)) ]
+[ "$(grep -c '^  2020-01-03: 1,000.00 waived for the period through 2019-12-28\.$' out)" = 201 ]
+
+code=0
+"$PROGRAM" may-appoint journal 2020-01-14 VN L0 > out || code=$?
+[ "$code" = 1 ]
+grep -q 'with 0.00 left to make up by 2020-01-25' out
