@@ -8,9 +8,9 @@ small command that reads the sales team's journal and answers as of any date.
     tmp/main may-appoint example/journal.jsonl 2026-02-10 TH suncare
 
 `report` shows each right's standing, periods and unfilled orders, as in
-[example/report.txt](example/report.txt). `may-appoint` says whether a second distributor may be
-appointed, and exits with 0 for yes and 1 for no. Both exit with 2, and give no answer, if the
-command line or any line of the journal is wrong.
+[example/report.txt](example/report.txt), and then any concessions. `may-appoint` says whether a
+second distributor may be appointed, and exits with 0 for yes and 1 for no. Both exit with 2, and
+give no answer, if the command line or any line of the journal is wrong.
 
 ## How a right is measured
 - A shipment counts toward the period that it's shipped in.
@@ -28,6 +28,18 @@ command line or any line of the journal is wrong.
   leave 0.00 to make up at once. Figures for dates before the notice don't change.
 - If the missed period is still short after the make-up period's last day, exclusivity ends.
 
+## Concessions
+A concession takes effect from its own place in date order, and is refused once the right has ended.
+The report gives each target and last day as they stand on the date that's asked for.
+- A **waiver** takes an amount off a period's target for good. A **deferral** moves it to the target
+  of a later period that isn't over. The first period may be over, open or ahead, and has to be short
+  by at least that much at that moment. Neither needs a notice, or stops a make-up period.
+- An **extension** gives the running make-up period a later last day, and its notice covers the added
+  days too. Later notices still allow the grant's number of days.
+- A **withdrawal** drops the running make-up period's notice at once, and the shortfall is still
+  owed. The notice keeps the days that it covers through the whole of that date, and gives up the
+  later ones. A fresh notice may be given from the next day, and reaches back no further than that.
+
 [NOTES.md](NOTES.md) has the finer points.
 
 ## Four limits
@@ -38,7 +50,9 @@ command line or any line of the journal is wrong.
    the one that they're due in. If that earlier period is short anyway, nothing comes forward.
 3. **A make-up period's excess goes to the period after the missed one.** If that one is short, the
    distributor owes it too. So after a notice in 2027 about 2025, what's bought from the start of
-   2027 to the close fills 2025 and then 2026, and only the rest comes back to 2027.
+   2027 to the close fills 2025 and then 2026, and only the rest comes back to 2027. That includes
+   what 2027 had already bought. To spare the distributor this, we waive the shortfall of the period
+   between, here 2026, before giving that notice.
 4. **There's no fixed list of product lines, so a typo makes a new territory.** So does a missing
    accent or a look-alike letter. `may-appoint` then says yes with a warning, and a grant is
    accepted with none.
@@ -58,6 +72,10 @@ can be added at the end. Those of one date are taken in the order of their lines
 | `cancellation` | `order`, `amount` | The distributor withdrew this much, or didn't pay. It earns no relief. |
 | `return` | `shipment`, `amount`, `reason` | Goods came back, as `unwanted` or `defective`. |
 | `notice` | `period_through` | A warning was given for the period that ended on that date. |
+| `waiver` | `period_through`, `amount` | This much of the period's target was forgiven. |
+| `deferral` | `period_through`, `to_through`, `amount` | This much of the first period's target was moved to the second's. |
+| `extension` | `last_day` | The make-up period was extended through that date. |
+| `withdrawal` | none | The notice was dropped. |
 
 ## The library
 Add this folder to a Stet project with `stet add DIR exporter/exclusivity`. Start from a new `Book`,
@@ -66,7 +84,7 @@ all that you can use.
 
 ```stet
 import time { Date }
-import exporter/exclusivity { Book, Grant, Notice, Target, Territory }
+import exporter/exclusivity { Book, Concession, Extension, Grant, Notice, Target, Territory }
 
 fn day(text: Str) -> Date { Date.parse(text) else panic("not a date") }
 
@@ -80,7 +98,12 @@ test "a target that's never made up opens the territory" {
   rights.record("TH-SUN", :notice(Notice { period_through: day("2025-12-31") }))
   expect rights.rights["TH-SUN"].measures()[0].shortfall() == 80_000
 
-  rights.advance_to(day("2026-02-05"))
+  extension = Extension { last_day: day("2026-02-28") }
+  rights.record("TH-SUN", :extension(extension))
+  expect rights.rights["TH-SUN"].concessions
+    == [Concession { date: day("2026-01-05"), terms: :extension(extension) }]
+
+  rights.advance_to(day("2026-03-01"))
   expect rights.appointment(Territory("TH", "sun")) == :allowed("TH-SUN")
 }
 ```
@@ -88,15 +111,20 @@ test "a target that's never made up opens the territory" {
 ## What's proved, and what's tested
 Proved of the library, from `Book` down, for every call that returns:
 - **Ending.** Exclusivity ends only after a notice for a period that was over and short, and a
-  make-up period of the agreed length that closed with a shortfall. It then does end, for good.
-  Nobody loses a right over a period whose whole target is met by the shipments and unfilled orders
-  that count toward it.
+  make-up period of the agreed or extended length that closed with a shortfall. It then does end, for
+  good. Nobody loses a right over a period whose whole target is met by the shipments and unfilled
+  orders that count toward it, over a withdrawn notice, or within any extension of the notice that
+  ends it.
 - **Making up.** The amount left to make up is the missed period's shortfall, and waiting never adds
   to it. An ended right shows the shortfall that it closed with. An order that's due in a make-up
   period counts for as much at the close if it's shipped on a day that the notice covers, before or
   after the notice, as if it never is.
 - **Notices.** A notice moves just the days that it covers, to the missed period. It never adds to
   the shortfall of a period that was over when it was given.
+- **Concessions.** Each is added to the right's list, and changes the targets or the last day by just
+  its terms. The targets add up to those that were set, less what was waived. When it's entered, a
+  concession moves no shipment, adds to no surplus, and adds to the shortfall of no period that's
+  over.
 - **Entries.** An entry is accepted just when it can be true, as `Right.accepts` in src/right.stet
   spells out, or is a new grant of a territory that nobody holds. It then reaches its own right and
   no other. A refused entry changes nothing, and the passing of time drops no right or entry.
@@ -119,16 +147,20 @@ Where the proofs stop:
   always (limit 2 above).
 - They don't say that buying a period's target within its dates meets it. What's bought on a day
   that a notice covers counts toward the missed period, and its excess may not come back (limit 3).
+- They don't say that a right lasts through an extension whose notice was withdrawn. A fresh notice
+  can close sooner (the open question in NOTES.md).
 - They begin at `Book`. Reading the journal, putting it in date order, stopping at the date that's
   asked for, and all that the command prints or exits with are only tested.
 - Which spellings are the same product line is only tested, as are which countries and product lines
   are accepted, and the reason that a refusal gives.
 
 The tests compare the library with a separate day-by-day model on random histories, which have
-several rights and territories that are granted again. They write such histories as journals with
-their dates out of order, and compare the book and both commands' output as of dates before, among
-and after the entries. One script runs the command on a journal of 385,000 lines, and another adds
-the library to a new project and runs the example above.
+concessions, several rights, and territories that are granted again. They write such histories as
+journals with their dates out of order, and compare the book and both commands' output as of dates
+before, among and after the entries. One script runs the command on a journal of 385,000 lines, and
+again with 145,000 concessions added. Another adds the library to a new project and runs the example
+above.
 
-Checked at run time: that time doesn't move backward, and that no sum overflows. A right's orders
-are refused before their total could. That this keeps every other sum in range is only tested.
+Checked at run time: that time doesn't move backward, that no target falls below 0, and that no sum
+overflows. An order or a deferral is refused before the orders' total or a target could overflow.
+That this keeps every other sum in range is only tested.
