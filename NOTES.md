@@ -1,11 +1,16 @@
 # Notes
 
 ## Open questions
-1. **Should an extension outlive the withdrawal of its notice?** Here it doesn't: a later notice
-   allows the grant's number of days, so "the last day that I was given" in rule 11 is read as that
-   of the notice that ends the right. Say that a make-up period is extended to 2026-06-30, its notice
-   is withdrawn on 01-20, and a fresh one with 30 days is given on 01-21. The right can then end
-   after 02-20. The alternative is for the fresh notice to run at least to 06-30.
+1. **Should a new due date excuse an order that's already overdue?** Here it doesn't, since that
+   would break rule 3. Say that 20 were due on 2025-12-15, and on 12-16 are rescheduled to
+   2026-03-01. If 2025 lost that relief, a notice could end the right over goods that the exporter
+   failed to ship. So the entry is accepted, and the report lists the order by its new date, but it's
+   still measured by the date that was missed. If the new date was agreed in time, date the entry on
+   that day. The alternatives are to refuse the entry, or to make an exception to rule 3.
+2. **Should goods that were reported short move with a new due date?** Here they do, if the order
+   isn't overdue, since the exporter isn't late yet (README.md's limit 1). They still can't be
+   canceled. But a later date can take their relief out of a period or a make-up period, and so cost
+   the right. The alternative is to refuse such a date while any of the order is short.
 
 ## Rules that must always hold
 1. I lose my exclusivity only after a notice, and a make-up period that closes with a shortfall.
@@ -22,8 +27,11 @@
 10. My targets always add up to those that were set, less what was waived. A deferred amount is owed
     once, in one period.
 11. I never lose my right over a withdrawn notice, or before the last day that I was given has passed.
+    That includes the last day of any extension, even if its notice was withdrawn.
 12. At the moment it's entered, a concession moves no shipment, adds to no surplus, and adds to the
     shortfall of no period that's over.
+13. A new due date changes nothing about the goods that were already shipped, and no answer for an
+    earlier date.
 
 ## Other rules
 - An answer for a date includes that date's entries. A due date or a make-up period's last day has
@@ -46,6 +54,12 @@
   the distributor's own doing has to be entered as a cancellation.
 - A cancellation can't be dated after its order's due date. An overdue order can be shipped at any
   time, and can't be closed.
+- A reschedule makes what's left of an order due on a new date, earlier or later, even after the
+  right has ended. It's refused if nothing is left to ship, or if the date is the present one or is
+  before the entry's own.
+- Once an order has been overdue, a new date changes only its row under "Unfilled order". What's left
+  still lowers the target for the first date that was missed, counts there as a late shipment when it
+  comes, and can't be canceled.
 - Returned goods don't reopen their order, so a free replacement isn't entered as a shipment.
 - A surplus carries forward until it's used up, with no cap and no expiry, and never backward.
   Unsupplied orders add to it as if they had been shipped.
@@ -55,6 +69,9 @@
   even if the shortfall is made up, waived or deferred before then.
 - A withdrawn notice's make-up period stops with the withdrawal's date. An order that's due later is
   no longer due in it, and lowers its own period's target unless a fresh notice covers that day.
+- A notice, for whichever period, runs through the later of two days: the one that the grant's number
+  of days gives, and the latest that an extension of that right has given. A further extension has to
+  go beyond that, even in a journal written under earlier rules.
 - A waiver or a deferral isn't undone by what happens later. If the goods are bought after all, or
   an awaited order falls overdue, the excess is a surplus like any other.
 - A deferral is refused if it would raise a target above the largest amount that can be counted.
