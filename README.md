@@ -35,7 +35,8 @@ The report gives each target and last day as they stand on the date that's asked
   of a later period that isn't over. The first period may be over, open or ahead, and has to be short
   by at least that much at that moment. Neither needs a notice, or stops a make-up period.
 - An **extension** gives the running make-up period a later last day, and its notice covers the added
-  days too. Later notices still allow the grant's number of days.
+  days too. It outlives a withdrawal: any later notice on that right allows the grant's number of
+  days, or runs through the extension's last day if that's later.
 - A **withdrawal** drops the running make-up period's notice at once, and the shortfall is still
   owed. The notice keeps the days that it covers through the whole of that date, and gives up the
   later ones. A fresh notice may be given from the next day, and reaches back no further than that.
@@ -113,8 +114,8 @@ Proved of the library, from `Book` down, for every call that returns:
 - **Ending.** Exclusivity ends only after a notice for a period that was over and short, and a
   make-up period of the agreed or extended length that closed with a shortfall. It then does end, for
   good. Nobody loses a right over a period whose whole target is met by the shipments and unfilled
-  orders that count toward it, over a withdrawn notice, or within any extension of the notice that
-  ends it.
+  orders that count toward it, over a withdrawn notice, or within any extension that they were
+  given, even if its notice was withdrawn.
 - **Making up.** The amount left to make up is the missed period's shortfall, and waiting never adds
   to it. An ended right shows the shortfall that it closed with. An order that's due in a make-up
   period counts for as much at the close if it's shipped on a day that the notice covers, before or
@@ -147,8 +148,6 @@ Where the proofs stop:
   always (limit 2 above).
 - They don't say that buying a period's target within its dates meets it. What's bought on a day
   that a notice covers counts toward the missed period, and its excess may not come back (limit 3).
-- They don't say that a right lasts through an extension whose notice was withdrawn. A fresh notice
-  can close sooner (the open question in NOTES.md).
 - They begin at `Book`. Reading the journal, putting it in date order, stopping at the date that's
   asked for, and all that the command prints or exits with are only tested.
 - Which spellings are the same product line is only tested, as are which countries and product lines

@@ -21,6 +21,7 @@ pub data MakeUp {
 pub type Calendar {
   pub readonly targets: List<Target> = [],
   pub readonly make_ups: List<MakeUp> = [],
+  pub readonly extended_to: Date? = none,  // The latest last day that an extension has given.
 }
   claim every later in 0..@targets.size {
     every earlier in 0..later { @targets[earlier].through < @targets[later].through }
@@ -86,7 +87,8 @@ internal fn Calendar.defer(edit self, today: Date, from: Size, to: Size, amount:
   @targets[from].amount -= amount
 }
 
-// Starts the make-up period for a notice that's given today.
+// Starts the make-up period for a notice that's given today. It lasts for `days`, or for as long as
+// an extension of a withdrawn notice promised, if that's longer.
 internal fn Calendar.add_make_up(edit self, today: Date, period: Size, days: Days) {
   require period < @targets.size
   claim if fails { self == old self }
@@ -100,7 +102,8 @@ internal fn Calendar.add_make_up(edit self, today: Date, period: Size, days: Day
     fail Refusal.make_up_is_running(latest.last_day)
   }
 
-  last_day = today.plus_days(days) else fail Refusal.make_up_past_the_calendar
+  agreed = today.plus_days(days) else fail Refusal.make_up_past_the_calendar
+  last_day = max(agreed, @extended_to else agreed)
   @make_ups.push(MakeUp { period, noticed: today, last_day })
 }
 
@@ -111,6 +114,7 @@ internal fn Calendar.extend_make_up(edit self, today: Date, last_day: Date) {
   if last_day <= running.last_day { fail Refusal.extension_not_later(running.last_day) }
 
   @make_ups[@make_ups.size - 1] = MakeUp { ..running, last_day }
+  @extended_to = last_day
 }
 
 // Stops the running make-up period with today, and returns the date of its notice.

@@ -25,16 +25,13 @@ pub spec fn Terms.change_to_target(self, through: Date) -> Money {
   }
 }
 
-// Whether the latest make-up period either came after a concession, or abides by it.
+// Whether the latest make-up period abides by a concession.
 pub spec fn Concession.is_honored_by(self, latest: MakeUp?) -> Bool {
   match @terms {
     :withdrawal(noticed) => latest is some(make_up)
       and (noticed < make_up.noticed or (noticed == make_up.noticed and make_up.is_withdrawn))
-    :extension(extension) => latest is some(make_up)
-      and @date <= make_up.last_day
-      and (@date < make_up.noticed
-        or extension.last_day <= make_up.last_day
-        or make_up.is_withdrawn)
+    :extension(extension) =>
+      latest is some(make_up) and (extension.last_day <= make_up.last_day or make_up.is_withdrawn)
     :waiver(_) | :deferral(_) => true
   }
 }

@@ -581,18 +581,46 @@ test "a make-up period that has closed can't be withdrawn or extended" with scen
   expect_refusal([the_notice(), made_up, entry], "no make-up period is running")
 }
 
-// NOTES.md has this as an open question.
-test "a fresh notice allows the grant's days, though a withdrawn one had more" with scenarios {
-  journal = [
+test "a fresh notice runs at least as long as a withdrawn one was extended" with scenarios {
+  withdrawn: List<Text> = [
     the_notice(),
     entries.extension("2026-01-15", last_day: "2026-06-30"),
     entries.withdrawal("2026-01-20"),
-    entries.notice("2026-01-21", 2025),
-    entries.purchase("2026-03-01", 20),
+  ]
+  journal = withdrawn + [entries.notice("2026-01-21", 2025)]
+  with_entries(journal, () => {
+    expect standing_on("2026-01-21") == "Exclusive, with 20.00 left to make up by 2026-06-30."
+    expect run_command("may-appoint journal 2026-06-30 VN skincare").exit_code == 1
+    expect run_command("may-appoint journal 2026-07-01 VN skincare").exit_code == 0
+  })
+
+  with_entries(journal + [entries.purchase("2026-03-01", 20)], () => {
+    expect figures_on("2026-03-01", :shipped) == "100 0 0"
+    expect standing_on("2026-07-01") == "Exclusive."
+  })
+
+  expect_refusal(
+    journal + [entries.extension("2026-02-01", last_day: "2026-03-31")],
+    "the make-up period already runs through 2026-06-30",
+  )
+
+  with_entries(withdrawn + [entries.notice("2026-06-15", 2025)], () => {
+    expect standing_on("2026-06-14") == "Exclusive."
+    expect standing_on("2026-06-15") == "Exclusive, with 20.00 left to make up by 2026-07-15."
+  })
+}
+
+test "an extension holds for every later notice, for whichever period" with scenarios {
+  journal = [
+    the_notice(),
+    entries.extension("2026-01-15", last_day: "2027-06-30"),
+    entries.withdrawal("2026-01-20"),
+    entries.notice("2027-01-10", 2026),
+    entries.withdrawal("2027-01-12"),
+    entries.notice("2027-01-13", 2025),
   ]
   with_entries(journal, () => {
-    expect standing_on("2026-02-21")
-      == "Not exclusive. The make-up period closed on 2026-02-20, 20.00 short."
-    expect figures_on("2026-03-01", :shipped) == "80 20 0"
+    expect standing_on("2027-01-10") == "Exclusive, with 100.00 left to make up by 2027-06-30."
+    expect standing_on("2027-01-13") == "Exclusive, with 20.00 left to make up by 2027-06-30."
   })
 }

@@ -45,6 +45,7 @@ pub data Clerk {
   shipments: List<Sent> = [],
   warning: Warning? = none,
   dropped_today: Warning? = none,
+  promised_days: List<Int> = [],
   loss: Loss? = none,
   memos: List<Memo> = [],
 }
@@ -146,7 +147,9 @@ pub fn Clerk.enter(edit self, step: Step) -> Bool {
     :notice(period) => {
       if not @is_exclusive() or @warning is not none or period >= @current { return false }
       if @dropped_today is not none or @shortfalls()[period] == 0 { return false }
-      @warning = Warning { period, day: @day, last_day: @day + @make_up_days }
+      var last_day = @day + @make_up_days
+      for promised in @promised_days { last_day = max(last_day, promised) }
+      @warning = Warning { period, day: @day, last_day }
       @move_back(period)
     }
     :waive(period, amount) => {
@@ -174,6 +177,7 @@ pub fn Clerk.enter(edit self, step: Step) -> Bool {
       warning = @warning else return false
       if last_day <= warning.last_day { return false }
       @warning = Warning { ..warning, last_day }
+      @promised_days.push(last_day)
       @note(
         :extension(Extension { last_day: on_day(last_day) }),
         "make-up period extended to {on_day(last_day)}",
@@ -231,6 +235,12 @@ pub fn Clerk.event_for(self, step: Step) -> Event {
 
 // Mostly names recent things, so that steps overlap, and now and then one that doesn't exist.
 pub fn Clerk.draw_step(self, edit rng: random.Rng) -> Step {
+  // Otherwise a fresh notice would seldom come while an extension still has long to run.
+  if @promised_days.any(promised => promised > @day + @make_up_days) and rng.below(2) == 0 {
+    if @warning is not none { return :withdraw }
+    return :notice(@shortfalls().find_where(shortfall => shortfall > 0) else 0)
+  }
+
   order = max(@orders.size - rng.below(5), 0)
   amount = 1 + rng.below(3)
   match rng.below(15) {
@@ -257,7 +267,7 @@ fn Clerk.draw_concession(self, edit rng: random.Rng) -> Step {
   last = max(@period_ends.size - 1, 0)
   match rng.below(10) {
     0 => :waive(period, amount)
-    1 | 2 => :extend((@warning?.last_day else @day) - 1 + rng.below(8))
+    1 | 2 => :extend((@warning?.last_day else @day) - 1 + rng.below(12))
     3 | 4 => :withdraw
     5..=8 => :put_off(min(period, max(last - 1, 0)), last, amount)  // This is likelier to be valid.
     else => :put_off(period, max(@period_ends.size - rng.below(3), 0), amount)
@@ -345,4 +355,18 @@ test "the runs include each concession, in rights that last and in rights that e
   expect taken.count(terms => terms is :deferral(_)) >= 20
   expect taken.count(terms => terms is :extension(_)) >= 20
   expect taken.count(terms => terms is :withdrawal(_)) >= 20
+}
+
+test "the runs include notices that take their last day from an earlier one's extension" {
+  var inherited = 0
+  for seed in 0..600 {
+    book = run_both(u64(seed))
+    right = book.rights["R"]
+    inherited += right.calendar.make_ups.count(make_up => {
+      terms = Terms.extension(Extension { last_day: make_up.last_day })
+      right.concessions.any(agreed => agreed.date < make_up.noticed and agreed.terms == terms)
+    })
+  }
+
+  expect inherited >= 10
 }

@@ -73,12 +73,12 @@ pub type Right {
       and not lapse.make_up.is_withdrawn
   }
 
-  // Nobody loses a right over a withdrawn notice, or within any extension of the one that ends it.
+  // Nobody loses a right over a withdrawn notice, or within any extension that they were given.
   claim if @lapse is some(lapse) {
     every agreed in @concessions {
       match agreed.terms {
         :withdrawal(noticed) => noticed != lapse.make_up.noticed
-        :extension(extension) => agreed.date < lapse.make_up.noticed or extension.last_day < @today
+        :extension(extension) => extension.last_day < @today
         :waiver(_) | :deferral(_) => true
       }
     }
@@ -87,6 +87,15 @@ pub type Right {
   claim every agreed in @concessions {
     agreed.date <= @today and agreed.is_honored_by(@calendar.make_ups.last())
   }
+
+  // The calendar has the latest day that any extension has given.
+  claim every agreed in @concessions {
+    if agreed.terms is :extension(extension) {
+      @calendar.extended_to is some(latest) and extension.last_day <= latest
+    }
+  }
+
+  claim if @calendar.extended_to is some(latest) { @was_extended_to(latest) }
 
   claim every _, shipment in @purchases.shipments { shipment.counts_on <= @today }
 
@@ -194,13 +203,13 @@ pub fn Right.record(edit self, event: Event) fails Refusal {
   // It never adds to the shortfall of a period that's over, then or as of any other day.
   claim if event is :notice(_) { @has_spared_the_past_of(old self) }
 
-  // Only a notice starts a make-up period, with the grant's days, and for a period that's short.
+  // Only a notice starts a make-up period, of the promised length, for a period that's short.
   claim if @calendar.make_ups != old @calendar.make_ups
       and event is not :extension(_) | :withdrawal {
     event is :notice(notice)
       and @calendar.make_ups.last() is some(make_up)
       and make_up.noticed == @today
-      and @today.plus_days(@grant.make_up_days) == make_up.last_day
+      and (old self).is_last_day_promised(make_up.last_day)
       and not make_up.is_withdrawn
       and @calendar.targets[make_up.period].through == notice.period_through
       and (old self).measures()[make_up.period].shortfall() > 0
@@ -500,6 +509,21 @@ pub spec fn Right.misses_target_at_close(self, make_up: MakeUp) -> Bool {
   make_up.last_day.plus_days(1) is some(day_after)
     and @calendar.targets.get(make_up.period) is some(target)
     and @counted(make_up.period, day_after) < target.amount
+}
+
+// Whether a day is the latest of those that the grant and the extensions give a notice of today.
+spec fn Right.is_last_day_promised(self, day: Date) -> Bool {
+  @today.plus_days(@grant.make_up_days) is some(granted)
+    and (day == granted or (granted < day and @was_extended_to(day)))
+    and every agreed in @concessions {
+      if agreed.terms is :extension(extension) { extension.last_day <= day }
+    }
+}
+
+spec fn Right.was_extended_to(self, day: Date) -> Bool {
+  any agreed in @concessions {
+    agreed.terms is :extension(extension) and extension.last_day == day
+  }
 }
 
 spec fn Right.shipped_toward(self, period: Int) -> Money {
