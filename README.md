@@ -71,6 +71,7 @@ can be added at the end. Those of one date are taken in the order of their lines
 | `shipment` | `id`, `order`, `amount` | All or part of an order was shipped. |
 | `shortage` | `order`, `amount` | The exporter can't fill this much of an order, so it can't be canceled against the distributor. |
 | `cancellation` | `order`, `amount` | The distributor withdrew this much, or didn't pay. It earns no relief. |
+| `reschedule` | `order`, `due` | A new due date was agreed for what's left to ship of an order. |
 | `return` | `shipment`, `amount`, `reason` | Goods came back, as `unwanted` or `defective`. |
 | `notice` | `period_through` | A warning was given for the period that ended on that date. |
 | `waiver` | `period_through`, `amount` | This much of the period's target was forgiven. |

@@ -23,6 +23,7 @@ pub type Target = calendar.Target
 pub type NewOrder = right.NewOrder
 pub type NewShipment = right.NewShipment
 pub type OrderPart = right.OrderPart
+pub type Reschedule = right.Reschedule
 pub type Return = right.Return
 pub type ReturnReason = purchases.ReturnReason
 pub type Notice = right.Notice

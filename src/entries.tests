@@ -29,6 +29,10 @@ pub fn cancellation(day: Str, order_id: Str, amount: Int) -> Text {
   entry(day, "'cancellation','order':'{order_id}','amount':{amount}")
 }
 
+pub fn reschedule(day: Str, order_id: Str, due: Str) -> Text {
+  entry(day, "'reschedule','order':'{order_id}','due':'{due}'")
+}
+
 pub fn goods_return(day: Str, shipment_id: Str, amount: Int, reason: Str) -> Text {
   entry(day, "'return','shipment':'{shipment_id}','amount':{amount},'reason':'{reason}'")
 }

@@ -42,6 +42,11 @@ fn fields_for(clerk: Clerk, step: Step) -> List<Text> {
       field("order", "{order}"),
       amount_field(amount),
     ]
+    :reschedule(order, due) => [
+      field("type", "reschedule"),
+      field("order", "{order}"),
+      field("due", "{on_day(due)}"),
+    ]
     :take_back(shipment, amount, is_defective) => [
       field("type", "return"),
       field("shipment", "{shipment}"),

@@ -624,3 +624,104 @@ test "an extension holds for every later notice, for whichever period" with scen
     expect standing_on("2027-01-13") == "Exclusive, with 20.00 left to make up by 2027-06-30."
   })
 }
+
+// An order that would meet 2025's target.
+fn the_order() -> Text {
+  entries.order("2025-11-01", "A", due: "2025-12-15", amount: 20)
+}
+
+test "an order that's put off in time is awaited, and counts when it's shipped" with scenarios {
+  journal = [
+    the_order(),
+    entries.order("2025-11-02", "B", due: "2027-01-01", amount: 1),
+    entries.shipment("2026-01-15", "A1", "A", 20),
+    entries.reschedule("2025-12-10", "A", due: "2026-01-20"),
+  ]
+  with_entries(journal, () => {
+    expect report_on("2025-12-09").has("A 2025-12-15 0.00 0.00 20.00")
+    expect report_on("2026-01-05").last_items(2)
+      == ["A 2026-01-20 0.00 0.00 20.00", "B 2027-01-01 0.00 0.00 1.00"]
+    expect figures_on("2026-01-05", :unsupplied) == "0 0 0"
+    expect figures_on("2026-01-05", :shortfall) == "20 100 100"
+    expect figures_on("2026-01-15", :shipped) == "80 20 0"
+  })
+}
+
+test "an order that's brought forward is overdue after its new date" with scenarios {
+  journal = [
+    entries.order("2025-11-01", "A", due: "2026-02-15", amount: 20),
+    entries.reschedule("2025-11-20", "A", due: "2025-12-20"),
+    entries.shipment("2026-01-15", "A1", "A", 20),
+  ]
+  with_entries(journal, () => {
+    expect report_on("2025-12-20").last() == "A 2025-12-20 0.00 0.00 20.00"
+    expect report_on("2025-12-21").last() == "A 2025-12-20 0.00 20.00 0.00"
+    expect figures_on("2025-12-21", :unsupplied) == "20 0 0"
+    expect figures_on("2025-12-21", :shortfall) == "0 100 100"
+    expect figures_on("2026-01-15", :shipped) == "100 0 0"
+    expect figures_on("2026-01-15", :unsupplied) == "0 0 0"
+  })
+}
+
+test "what's left of an order can be put off twice, and canceled by its new date" with scenarios {
+  journal = [
+    the_order(),
+    entries.shipment("2025-12-01", "A1", "A", 12),
+    entries.reschedule("2025-12-15", "A", due: "2026-01-31"),
+    entries.reschedule("2026-01-10", "A", due: "2026-02-28"),
+    entries.cancellation("2026-02-20", "A", 3),
+  ]
+  with_entries(journal, () => {
+    expect figures_on("2026-03-01", :shipped) == "92 0 0"
+    expect figures_on("2026-03-01", :shortfall) == "8 95 100"
+    expect figures_on("2026-03-01", :unsupplied) == "0 5 0"
+    expect report_on("2026-03-01").last() == "A 2026-02-28 0.00 5.00 0.00"
+  })
+}
+
+test "an order saves a right if it's brought into the make-up period, and not after"
+    with scenarios {
+  journal: List<Text> = [
+    the_notice(),
+    entries.order("2026-01-12", "A", due: "2026-02-26", amount: 20),
+  ]
+  with_entries(journal + [entries.reschedule("2026-02-09", "A", due: "2026-02-09")], () => {
+    expect standing_on("2026-02-10") == "Exclusive."
+    expect figures_on("2026-02-10", :unsupplied) == "20 0 0"
+    expect report_on("2026-02-10").last() == "A 2026-02-09 0.00 20.00 0.00"
+  })
+
+  with_entries(journal + [entries.reschedule("2026-02-10", "A", due: "2026-02-10")], () => {
+    expect standing_on("2026-02-11")
+      == "Not exclusive. The make-up period closed on 2026-02-09, 20.00 short."
+    expect figures_on("2026-02-11", :unsupplied) == "0 20 0"
+  })
+}
+
+test "a reschedule needs goods that are left, and another date that isn't past" with scenarios {
+  (order, due, reason) = each(
+    ("A", "2025-12-15", "the order is already due on 2025-12-15"),
+    ("A", "2025-11-19", "the new due date can't be before the entry's own date"),
+    ("B", "2025-12-20", "there is no order B at this point"),
+    ("2025-04-01", "2025-12-20", "the order 2025-04-01 has nothing left to ship"),
+  )
+  expect_refusal([the_order(), entries.reschedule("2025-11-20", order, due)], reason)
+}
+
+// NOTES.md has this as an open question.
+test "goods that were reported short move with their order, and stay short" with scenarios {
+  journal: List<Text> = [
+    the_order(),
+    entries.shortage("2025-12-01", "A", 15),
+    entries.reschedule("2025-12-10", "A", due: "2026-03-01"),
+  ]
+  with_entries(journal, () => {
+    expect report_on("2026-01-05").last() == "A 2026-03-01 15.00 0.00 5.00"
+    expect figures_on("2026-03-02", :unsupplied) == "0 20 0"
+  })
+
+  expect_refusal(
+    journal + [entries.cancellation("2026-01-05", "A", 6)],
+    "the amount is more than the 5.00 that is left",
+  )
+}

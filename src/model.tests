@@ -8,7 +8,8 @@ import ./concession { Concession, Deferral, Extension, Terms, Waiver }
 import ./helpers { date }
 import ./money { Money }
 import ./right {
-  Event, Grant, Lapse, NewOrder, NewShipment, Notice, OrderPart, Return, Right, Standing,
+  Event, Grant, Lapse, NewOrder, NewShipment, Notice, OrderPart, Reschedule, Return, Right,
+  Standing,
 }
 import ./territory { Territory }
 
@@ -19,6 +20,7 @@ pub type Step =
   | ship(order: Int, amount: Int)
   | shortage(order: Int, amount: Int)
   | cancel(order: Int, amount: Int)
+  | reschedule(order: Int, due: Int)
   | take_back(shipment: Int, amount: Int, is_defective: Bool)
   | notice(period: Int)
   | waive(period: Int, amount: Int)
@@ -137,6 +139,15 @@ pub fn Clerk.enter(edit self, step: Step) -> Bool {
       if amount > order.open or order.relieved is not none { return false }
       order.open -= amount
     }
+    :reschedule(at, due) => {
+      edit order = @orders.get(at) else return false
+      if order.open + order.short == 0 or due == order.due or due < @day { return false }
+      if order.relieved.take() is some(period) {
+        @pages[period].unsupplied -= order.open + order.short
+      }
+
+      order.due = due
+    }
     :take_back(at, amount, is_defective) => {
       edit sent = @shipments.get(at) else return false
       if amount > sent.kept { return false }
@@ -215,6 +226,7 @@ pub fn Clerk.event_for(self, step: Step) -> Event {
       :shipment(NewShipment { id: "{@shipments.size}", order: "{at}", amount: Money(amount) })
     :shortage(at, amount) => :shortage(OrderPart { order: "{at}", amount: Money(amount) })
     :cancel(at, amount) => :cancellation(OrderPart { order: "{at}", amount: Money(amount) })
+    :reschedule(at, due) => :reschedule(Reschedule { order: "{at}", due: on_day(due) })
     :take_back(at, amount, is_defective) => :goods_return(Return {
       shipment: "{at}",
       amount: Money(amount),
@@ -243,7 +255,7 @@ pub fn Clerk.draw_step(self, edit rng: random.Rng) -> Step {
 
   order = max(@orders.size - rng.below(5), 0)
   amount = 1 + rng.below(3)
-  match rng.below(15) {
+  match rng.below(16) {
     0 => :target(@day - 1 + rng.below(9), rng.below(30))
     1..=3 => :order(@day - 1 + rng.below(7), amount * 2)
     4..=6 => :ship(order, amount)
@@ -251,6 +263,7 @@ pub fn Clerk.draw_step(self, edit rng: random.Rng) -> Step {
     8 => :cancel(order, amount)
     9 => :take_back(rng.below(@shipments.size + 1), amount, rng.below(2) == 0)
     10 | 11 => :notice(max(@period_ends.size - rng.below(4), 0))
+    12 => :reschedule(order, @day - 1 + rng.below(7))
     else => @draw_concession(edit rng)
   }
 }

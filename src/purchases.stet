@@ -66,11 +66,9 @@ pub type Purchases {
     }
   }
 
-  // No order or shipment is dropped, or changes its date, its lateness or its amount.
+  // No order or shipment is dropped or changes its amount, and no shipment its date or lateness.
   claim every method {
-    every id, was in old @orders {
-      @orders.get(id) is some(now) and now.due == was.due and now.amount == was.amount
-    }
+    every id, was in old @orders { @orders.get(id) is some(now) and now.amount == was.amount }
   }
   claim every method {
     every id, was in old @shipments {
@@ -160,6 +158,17 @@ internal fn Purchases.cancel(edit self, today: Date, order_id: Str, amount: Amou
   if amount > order.open() { fail Refusal.more_than_is_left(order.open()) }
 
   order.canceled += amount
+}
+
+internal fn Purchases.reschedule(edit self, today: Date, order_id: Str, due: Date) {
+  claim if fails { identical(self, old self) }
+
+  edit order = @orders.get(order_id) else fail Refusal.unknown_order(order_id)
+  if order.unshipped() == 0 { fail Refusal.nothing_left_to_ship(order_id) }
+  if due == order.due { fail Refusal.already_due_on(due) }
+  if due < today { fail Refusal.new_due_in_the_past }
+
+  order.due = due
 }
 
 internal fn Purchases.take_back(edit self, shipment_id: Str, amount: Amount, reason: ReturnReason) {

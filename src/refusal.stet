@@ -15,6 +15,9 @@ pub type Refusal =
   | total_too_large
   | more_than_is_left(left: Money)
   | order_is_overdue(due: Date)
+  | nothing_left_to_ship(order: Text)
+  | already_due_on(due: Date)
+  | new_due_in_the_past
   | not_exclusive
   | unknown_period(through: Date)
   | period_not_over
@@ -44,6 +47,9 @@ pub fn Refusal.message(self) -> Text {
     :more_than_is_left(left) => "the amount is more than the {left} that is left"
     :order_is_overdue(due) => "the order was due on {due}, so it counts as unsupplied; "
       + "if the distributor was at fault, date the cancellation no later than that"
+    :nothing_left_to_ship(order) => "the order {order} has nothing left to ship"
+    :already_due_on(due) => "the order is already due on {due}"
+    :new_due_in_the_past => "the new due date can't be before the entry's own date"
     :not_exclusive => "the right is no longer exclusive"
     :unknown_period(through) => "no target's period ends on {through}"
     :period_not_over => "a notice can't be given until its period is over"

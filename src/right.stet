@@ -16,6 +16,7 @@ pub type Event =
   | shipment(NewShipment)
   | shortage(OrderPart)
   | cancellation(OrderPart)
+  | reschedule(Reschedule)
   | goods_return(Return)
   | notice(Notice)
   | waiver(Waiver)
@@ -39,6 +40,7 @@ pub data Grant {
 pub data NewOrder { id: Text, due: Date, amount: Amount }
 pub data NewShipment { id: Text, order: Text, amount: Amount }
 pub data OrderPart { order: Text, amount: Amount }
+pub data Reschedule { order: Text, due: Date }
 pub data Return { shipment: Text, amount: Amount, reason: ReturnReason }
 pub data Notice { period_through: Date }
 
@@ -176,6 +178,11 @@ pub fn Right.record(edit self, event: Event) fails Refusal {
 
   // An accepted entry is kept as it was made.
   claim if succeeds { @has_kept(event, old self) }
+
+  // Only a reschedule changes a due date, and only that of its own order.
+  claim every id, was in (old @purchases).orders {
+    @purchases.orders[id].due == was.due or (event is :reschedule(change) and change.order == id)
+  }
 
   // Only a notice moves what has been counted.
   claim if event is not :notice(_) {
@@ -323,6 +330,7 @@ pub fn Right.record(edit self, event: Event) fails Refusal {
     :shipment(shipment) => @purchases.ship(@today, shipment.id, shipment.order, shipment.amount)
     :shortage(part) => @purchases.report_shortage(part.order, part.amount)
     :cancellation(part) => @purchases.cancel(@today, part.order, part.amount)
+    :reschedule(change) => @purchases.reschedule(@today, change.order, change.due)
     :goods_return(goods) => @purchases.take_back(goods.shipment, goods.amount, goods.reason)
     :notice(notice) => @give_notice(notice)
     :waiver(waiver) => @waive(waiver)
@@ -587,6 +595,10 @@ pub spec fn Right.accepts(self, event: Event) -> Bool {
     :cancellation(part) => orders.get(part.order) is some(order)
       and @today <= order.due
       and order.shipped + order.canceled + order.short + part.amount <= order.amount
+    :reschedule(change) => orders.get(change.order) is some(order)
+      and order.shipped + order.canceled < order.amount
+      and change.due != order.due
+      and @today <= change.due
     :goods_return(goods) => @purchases.shipments.get(goods.shipment) is some(shipment)
       and shipment.returned + goods.amount <= shipment.amount
     :notice(notice) => @accepts_notice(notice)
@@ -650,6 +662,9 @@ spec fn Right.has_kept(self, event: Event, was: Right) -> Bool {
     :cancellation(part) => orders.get(part.order) is some(now)
       and was.purchases.orders.get(part.order) is some(before)
       and now.canceled == before.canceled + part.amount
+    :reschedule(change) => orders.get(change.order) is some(now)
+      and was.purchases.orders.get(change.order) is some(before)
+      and now == Order { ..before, due: change.due }
     :goods_return(goods) => @purchases.shipments.get(goods.shipment) is some(now)
       and was.purchases.shipments.get(goods.shipment) is some(before)
       and now.returned == before.returned + goods.amount
@@ -690,7 +705,7 @@ spec fn Right.is_up_to_exporter(self, event: Event, day: Date) -> Bool {
     :shipment(shipment) => @purchases.orders.get(shipment.order) is some(order)
       and order.due <= @today
       and order.due < day
-    :grant(_) | :target(_) | :order(_) | :cancellation(_) | :notice(_) => false
+    :grant(_) | :target(_) | :order(_) | :cancellation(_) | :reschedule(_) | :notice(_) => false
     :waiver(_) | :deferral(_) | :extension(_) | :withdrawal => false
   }
 }
