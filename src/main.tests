@@ -725,3 +725,41 @@ test "goods that were reported short move with their order, and stay short" with
     "the amount is more than the 5.00 that is left",
   )
 }
+
+// NOTES.md has this as an open question.
+test "an overdue order keeps its relief, however often it's put off" with scenarios {
+  journal: List<Text> = [
+    the_order(),
+    entries.reschedule("2025-12-16", "A", due: "2025-12-30"),
+    entries.reschedule(each("2025-12-20", "2026-01-02"), "A", due: "2026-01-03"),
+    entries.reschedule("2026-01-05", "A", due: "2026-03-01"),
+  ]
+  with_entries(journal, () => {
+    for day in ["2025-12-16", "2026-01-05", "2026-03-02"] {
+      expect figures_on(day, :unsupplied) == "20 0 0"
+    }
+
+    expect report_on("2026-03-01").last() == "A 2026-03-01 0.00 0.00 20.00"
+    expect report_on("2026-03-02").last() == "A 2026-03-01 0.00 20.00 0.00"
+  })
+
+  expect_refusal(journal + [the_notice()], "the period has no shortfall to give notice of")
+}
+
+test "overdue goods are still late by their new date, and can't be canceled" with scenarios {
+  journal: List<Text> = [the_order(), entries.reschedule("2025-12-16", "A", due: "2026-03-01")]
+  sent_back: List<Text> = [
+    entries.shipment("2026-02-01", "A1", "A", 20),
+    entries.goods_return("2026-02-05", "A1", 5, "unwanted"),
+  ]
+  with_entries(journal + sent_back, () => {
+    expect figures_on("2026-02-05", :shipped) == "100 0 0"
+    expect figures_on("2026-02-05", :shortfall) == "0 100 100"
+  })
+
+  expect_refusal(
+    journal + [entries.cancellation("2026-02-01", "A", 1)],
+    "the order was due on 2025-12-15, so it counts as unsupplied; "
+      + "if the distributor was at fault, date the cancellation no later than that",
+  )
+}

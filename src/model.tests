@@ -89,7 +89,7 @@ pub fn Clerk.shortfalls(self) -> List<Int> { @missing().map(missing => max(missi
 pub fn Clerk.close_day(edit self) {
   period = @open_page()
   for edit order in @orders {
-    if order.due != @day { continue }
+    if order.due != @day or order.relieved is not none { continue }
     order.relieved = period
     @pages[period].unsupplied += order.open + order.short
   }
@@ -142,10 +142,6 @@ pub fn Clerk.enter(edit self, step: Step) -> Bool {
     :reschedule(at, due) => {
       edit order = @orders.get(at) else return false
       if order.open + order.short == 0 or due == order.due or due < @day { return false }
-      if order.relieved.take() is some(period) {
-        @pages[period].unsupplied -= order.open + order.short
-      }
-
       order.due = due
     }
     :take_back(at, amount, is_defective) => {

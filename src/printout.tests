@@ -80,7 +80,7 @@ fn unfilled_orders_of(clerk: Clerk) -> List<Text> {
   var lines: List<Text> = ["Unfilled order Due Reported short Overdue Awaited"]
   for id, order in clerk.orders {
     if order.open + order.short == 0 { continue }
-    (overdue, awaited) = if order.relieved is none { (0, order.open) } else { (order.open, 0) }
+    (overdue, awaited) = if clerk.day <= order.due { (0, order.open) } else { (order.open, 0) }
     lines.push("{id} {on_day(order.due)} {figures_of([order.short, overdue, awaited])}")
   }
 

@@ -10,9 +10,14 @@ pub data Order {
   due: Date,
   amount: Amount,
   shipped: Money = 0,
-  canceled: Money = 0,  // Withdrawn by the distributor's own choice or fault.
-  short: Money = 0,     // What the exporter has said it can't fill, and hasn't shipped since.
+  canceled: Money = 0,   // Withdrawn by the distributor's own choice or fault.
+  short: Money = 0,      // What the exporter has said it can't fill, and hasn't shipped since.
+  missed: Date? = none,  // The first due date that had passed by the time it was changed.
 }
+
+// Returns the due date that the order is measured by. A new one doesn't replace one that was
+// missed, or goods that the exporter failed to supply would count against the distributor.
+pub fn Order.deadline(self) -> Date { @missed else @due }
 
 // Returns what the exporter still has to ship.
 pub fn Order.unshipped(self) -> Money { @amount - @canceled - @shipped }
@@ -20,11 +25,11 @@ pub fn Order.unshipped(self) -> Money { @amount - @canceled - @shipped }
 // Returns the part of the order that isn't shipped, canceled or reported short.
 pub fn Order.open(self) -> Money { @unshipped() - @short }
 
-// A late shipment counts on its order's due date. It takes the place of the relief that the order
+// A late shipment counts on its order's deadline. It takes the place of the relief that the order
 // earned there, so the same goods can't lower one period's target and then fill the next one's.
 pub data Shipment {
   counts_on: Date,
-  is_late: Bool,  // It was shipped after its order's due date.
+  is_late: Bool,  // It was shipped after its order's deadline.
   amount: Amount,
   returned: Money = 0,
   defective: Money = 0,  // The part of `returned` that came back as defective.
@@ -95,9 +100,9 @@ internal fn Purchases.order(edit self, today: Date, id: Str, due: Date, amount: 
 internal fn Purchases.ship(edit self, today: Date, id: Str, order_id: Str, amount: Amount) {
   claim if fails { identical(self, old self) }
   claim if succeeds {
-    due = (old @orders)[order_id].due
+    deadline = (old @orders)[order_id].deadline()
     every calendar: Calendar, period: Int, day: Date {
-      if due <= today and due < day {
+      if deadline <= today and deadline < day {
         @counted(calendar, period, day) == (old self).counted(calendar, period, day)
       }
     }
@@ -114,7 +119,12 @@ internal fn Purchases.ship(edit self, today: Date, id: Str, order_id: Str, amoun
   claim if succeeds {
     order = (old @orders)[order_id]
     every calendar: Calendar, period: Int, day: Date {
-      gained: Money = if period == calendar.period_for(min(today, order.due)) { amount } else { 0 }
+      gained: Money = if period == calendar.period_for(min(today, order.deadline())) {
+        amount
+      } else {
+        0
+      }
+
       @counted(calendar, period, day) - (old self).counted(calendar, period, day)
         == gained - order.relief_for(amount, calendar, period, day)
     }
@@ -126,7 +136,8 @@ internal fn Purchases.ship(edit self, today: Date, id: Str, order_id: Str, amoun
 
   order.shipped += amount
   order.short = min(order.short, order.unshipped())  // Stock that comes in can fill a shortage.
-  @shipments[id] = Shipment { counts_on: min(today, order.due), is_late: order.due < today, amount }
+  deadline = order.deadline()
+  @shipments[id] = Shipment { counts_on: min(today, deadline), is_late: deadline < today, amount }
 }
 
 internal fn Purchases.report_shortage(edit self, order_id: Str, amount: Amount) {
@@ -154,7 +165,7 @@ internal fn Purchases.cancel(edit self, today: Date, order_id: Str, amount: Amou
   }
 
   edit order = @orders.get(order_id) else fail Refusal.unknown_order(order_id)
-  if order.due < today { fail Refusal.order_is_overdue(order.due) }
+  if order.deadline() < today { fail Refusal.order_is_overdue(order.deadline()) }
   if amount > order.open() { fail Refusal.more_than_is_left(order.open()) }
 
   order.canceled += amount
@@ -168,6 +179,7 @@ internal fn Purchases.reschedule(edit self, today: Date, order_id: Str, due: Dat
   if due == order.due { fail Refusal.already_due_on(due) }
   if due < today { fail Refusal.new_due_in_the_past }
 
+  if order.deadline() < today { order.missed = order.deadline() }
   order.due = due
 }
 
@@ -193,7 +205,7 @@ internal fn Purchases.take_back(edit self, shipment_id: Str, amount: Amount, rea
   if reason is :defective { shipment.defective += amount }
 }
 
-// Returns all that counts toward a target so far. An order counts once its due date has passed.
+// Returns all that counts toward a target so far. An order counts once its deadline has passed.
 internal fn Purchases.credits(self, calendar: Calendar, today: Date) -> List<Credit> {
   claim result.sum(credit => credit.shipped) == @shipments.values().sum(each => each.amount)
   claim every period: Int {
@@ -221,8 +233,8 @@ internal fn Purchases.credits(self, calendar: Calendar, today: Date) -> List<Cre
 
   unsupplied = @orders.values().map(order => {
     Credit {
-      period: calendar.period_for(order.due),
-      unsupplied: if order.due < today { order.unshipped() } else { 0 },
+      period: calendar.period_for(order.deadline()),
+      unsupplied: if order.deadline() < today { order.unshipped() } else { 0 },
     }
   })
 
@@ -275,11 +287,11 @@ pub spec fn Order.relief_for(
   period: Int,
   day: Date,
 ) -> Money {
-  if @due < day and period == calendar.period_for(@due) { part } else { 0 }
+  if @deadline() < day and period == calendar.period_for(@deadline()) { part } else { 0 }
 }
 
 pub spec fn Order.counted(self, calendar: Calendar, period: Int, day: Date) -> Money {
-  is_owed = @due < day and calendar.period_for(@due) == period
+  is_owed = @deadline() < day and calendar.period_for(@deadline()) == period
   if is_owed { @amount - @canceled - @shipped } else { 0 }
 }
 

@@ -100,6 +100,7 @@ pub type Right {
   claim if @calendar.extended_to is some(latest) { @was_extended_to(latest) }
 
   claim every _, shipment in @purchases.shipments { shipment.counts_on <= @today }
+  claim every _, order in @purchases.orders { order.missed is none or order.deadline() < @today }
 
   // An end is final.
   claim every method { old @lapse is none or @lapse == old @lapse }
@@ -181,7 +182,9 @@ pub fn Right.record(edit self, event: Event) fails Refusal {
 
   // Only a reschedule changes a due date, and only that of its own order.
   claim every id, was in (old @purchases).orders {
-    @purchases.orders[id].due == was.due or (event is :reschedule(change) and change.order == id)
+    now = @purchases.orders[id]
+    (now.due == was.due and now.missed == was.missed)
+      or (event is :reschedule(change) and change.order == id)
   }
 
   // Only a notice moves what has been counted.
@@ -222,9 +225,9 @@ pub fn Right.record(edit self, event: Event) fails Refusal {
       and (old self).measures()[make_up.period].shortfall() > 0
   }
 
-  // A shipment adds to one period: today's, or its due date's if it's late.
+  // A shipment adds to one period: today's, or its deadline's if it's late.
   claim if succeeds and event is :shipment(shipment) {
-    counts_toward = @calendar.period_for(min(@today, @purchases.orders[shipment.order].due))
+    counts_toward = @calendar.period_for(min(@today, @purchases.orders[shipment.order].deadline()))
     every period: Int {
       @shipped_toward(period) - (old self).shipped_toward(period)
         == if period == counts_toward { shipment.amount } else { 0 }
@@ -234,7 +237,7 @@ pub fn Right.record(edit self, event: Event) fails Refusal {
   // However early it is, the same goods don't also lower the target of the period they were due in.
   claim if succeeds and event is :shipment(shipment) {
     order = (old @purchases).orders[shipment.order]
-    counts_toward = @calendar.period_for(min(@today, order.due))
+    counts_toward = @calendar.period_for(min(@today, order.deadline()))
     every period: Int, day: Date {
       gained: Money = if period == counts_toward { shipment.amount } else { 0 }
       relief = order.relief_for(shipment.amount, @calendar, period, day)
@@ -247,7 +250,7 @@ pub fn Right.record(edit self, event: Event) fails Refusal {
   // day that the notice covers as if it never is. That holds in any calendar, so the notice may
   // come later.
   claim if succeeds and event is :shipment(shipment) {
-    due = (old @purchases).orders[shipment.order].due
+    due = (old @purchases).orders[shipment.order].deadline()
     every later: Calendar, period: Int, day: Date {
       every make_up in later.make_ups {
         if make_up.noticed < due <= make_up.last_day < day and later.covers(make_up, @today) {
@@ -289,7 +292,7 @@ pub fn Right.record(edit self, event: Event) fails Refusal {
   // The distributor can't be made to cancel what is short or overdue.
   claim if succeeds and event is :cancellation(part) {
     order = (old @purchases).orders[part.order]
-    @today <= order.due
+    @today <= order.deadline()
       and part.amount <= order.amount - order.shipped - order.canceled - order.short
   }
 
@@ -593,7 +596,7 @@ pub spec fn Right.accepts(self, event: Event) -> Bool {
     :shortage(part) => orders.get(part.order) is some(order)
       and order.shipped + order.canceled + order.short + part.amount <= order.amount
     :cancellation(part) => orders.get(part.order) is some(order)
-      and @today <= order.due
+      and @today <= order.deadline()
       and order.shipped + order.canceled + order.short + part.amount <= order.amount
     :reschedule(change) => orders.get(change.order) is some(order)
       and order.shipped + order.canceled < order.amount
@@ -652,8 +655,8 @@ spec fn Right.has_kept(self, event: Event, was: Right) -> Bool {
     :order(order) => orders.get(order.id) == Order { due: order.due, amount: order.amount }
     :shipment(shipment) => orders.get(shipment.order) is some(order)
       and @purchases.shipments.get(shipment.id) == Shipment {
-        counts_on: min(@today, order.due),
-        is_late: @today > order.due,
+        counts_on: min(@today, order.deadline()),
+        is_late: @today > order.deadline(),
         amount: shipment.amount,
       }
     :shortage(part) => orders.get(part.order) is some(now)
@@ -664,7 +667,8 @@ spec fn Right.has_kept(self, event: Event, was: Right) -> Bool {
       and now.canceled == before.canceled + part.amount
     :reschedule(change) => orders.get(change.order) is some(now)
       and was.purchases.orders.get(change.order) is some(before)
-      and now == Order { ..before, due: change.due }
+      and now == Order { ..before, due: change.due, missed: now.missed }
+      and now.deadline() == if before.deadline() < @today { before.deadline() } else { change.due }
     :goods_return(goods) => @purchases.shipments.get(goods.shipment) is some(now)
       and was.purchases.shipments.get(goods.shipment) is some(before)
       and now.returned == before.returned + goods.amount
@@ -703,8 +707,8 @@ spec fn Right.is_up_to_exporter(self, event: Event, day: Date) -> Bool {
     :goods_return(goods) => goods.reason is :defective
       or (@purchases.shipments.get(goods.shipment) is some(shipment) and shipment.is_late)
     :shipment(shipment) => @purchases.orders.get(shipment.order) is some(order)
-      and order.due <= @today
-      and order.due < day
+      and order.deadline() <= @today
+      and order.deadline() < day
     :grant(_) | :target(_) | :order(_) | :cancellation(_) | :reschedule(_) | :notice(_) => false
     :waiver(_) | :deferral(_) | :extension(_) | :withdrawal => false
   }
