@@ -172,7 +172,7 @@ internal fn Purchases.cancel(edit self, today: Date, order_id: Str, amount: Amou
 }
 
 internal fn Purchases.reschedule(edit self, today: Date, order_id: Str, due: Date) {
-  claim if fails { identical(self, old self) }
+  claim if fails { identical(self, old self) } else { @has_moved_relief_of(order_id, old self) }
 
   edit order = @orders.get(order_id) else fail Refusal.unknown_order(order_id)
   if order.unshipped() == 0 { fail Refusal.nothing_left_to_ship(order_id) }
@@ -273,6 +273,20 @@ pub spec fn Purchases.unsupplied_in(self, calendar: Calendar, period: Int, day: 
 pub spec fn Purchases.counted(self, calendar: Calendar, period: Int, day: Date) -> Money {
   @shipments.values().sum(shipment => shipment.counted(calendar, period))
     + @orders.values().sum(order => order.counted(calendar, period, day))
+}
+
+// Whether what's left of an order now earns its relief by its present deadline, in place of the one
+// in `was`, and no total has changed otherwise.
+pub spec fn Purchases.has_moved_relief_of(self, order_id: Str, was: Purchases) -> Bool {
+  @orders.get(order_id) is some(now)
+    and was.orders.get(order_id) is some(before)
+    and every calendar: Calendar, period: Int, day: Date {
+      left = before.amount - before.canceled - before.shipped
+      gained =
+        now.relief_for(left, calendar, period, day) - before.relief_for(left, calendar, period, day)
+      @unsupplied_in(calendar, period, day) == was.unsupplied_in(calendar, period, day) + gained
+        and @counted(calendar, period, day) == was.counted(calendar, period, day) + gained
+    }
 }
 
 pub spec fn Shipment.counted(self, calendar: Calendar, period: Int) -> Money {

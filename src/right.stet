@@ -282,7 +282,7 @@ pub fn Right.record(edit self, event: Event) fails Refusal {
   }
 
   // Whether the exporter ships on the due date, late, never or with defects makes no difference.
-  // Nor does sending back goods that came late.
+  // Nor does sending back goods that came late, or giving overdue ones a new date.
   claim every period: Int, day: Date {
     if (old self).is_up_to_exporter(event, day) {
       @calendar == old @calendar and @counted(period, day) == (old self).counted(period, day)
@@ -304,6 +304,21 @@ pub fn Right.record(edit self, event: Event) fails Refusal {
       @unsupplied_in(period, day) == (old self).unsupplied_in(period, day) - relief
         and @counted(period, day) == (old self).counted(period, day) - relief
     }
+  }
+
+  // A new due date changes no shipment, and no figure through today.
+  claim if event is :reschedule(_) {
+    identical(@purchases.shipments, (old @purchases).shipments) and every period: Int, day: Date {
+      if day <= @today {
+        @unsupplied_in(period, day) == (old self).unsupplied_in(period, day)
+          and @counted(period, day) == (old self).counted(period, day)
+      }
+    }
+  }
+
+  // It moves just the relief that what's left of the order would earn.
+  claim if succeeds and event is :reschedule(change) {
+    @purchases.has_moved_relief_of(change.order, old @purchases)
   }
 
   // A return changes only its shipment's period. It costs the distributor its amount, but goods
@@ -709,7 +724,9 @@ spec fn Right.is_up_to_exporter(self, event: Event, day: Date) -> Bool {
     :shipment(shipment) => @purchases.orders.get(shipment.order) is some(order)
       and order.deadline() <= @today
       and order.deadline() < day
-    :grant(_) | :target(_) | :order(_) | :cancellation(_) | :reschedule(_) | :notice(_) => false
+    :reschedule(change) => @purchases.orders.get(change.order) is some(order)
+      and (order.due < @today or order.missed is not none)
+    :grant(_) | :target(_) | :order(_) | :cancellation(_) | :notice(_) => false
     :waiver(_) | :deferral(_) | :extension(_) | :withdrawal => false
   }
 }
