@@ -59,3 +59,22 @@ code=0
 "$PROGRAM" may-appoint journal 2020-01-14 VN L0 > out || code=$?
 [ "$code" = 1 ]
 grep -q 'with 0.00 left to make up by 2020-01-25' out
+
+# Then 20 years of monthly orders are never shipped. Each is put off in time, and again once overdue.
+awk 'function entry(day, rest) {
+  printf "{\"date\":\"%s-%s\",\"right\":\"R%d\",\"type\":%s}\n", month, day, right, rest
+}
+BEGIN {
+  for (right = 0; right <= 200; right++) {
+    for (m = 0; m < 240; m++) {
+      month = sprintf("%d-%02d", 2020 + int(m / 12), m % 12 + 1)
+      entry("16", "\"order\",\"id\":\"P" m "\",\"due\":\"" month "-18\",\"amount\":7")
+      entry("17", "\"reschedule\",\"order\":\"P" m "\",\"due\":\"" month "-20\"")
+      entry("21", "\"reschedule\",\"order\":\"P" m "\",\"due\":\"9999-12-31\"")
+    }
+  }
+}' >> journal
+
+"$PROGRAM" report journal 2040-01-01 > out
+[ "$(grep -c '^  P[0-9]* *9999-12-31 *0.00 *0.00 *7.00$' out)" = $((201 * 240)) ]
+[ "$(grep -c '^  no target *open *0.00 *1,680.00 ' out)" = 201 ]
