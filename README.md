@@ -19,6 +19,9 @@ give no answer, if the command line or any line of the journal is wrong.
 - A return comes off the period that its shipment counted toward. If the goods were defective or
   late, or both, it lowers that period's target by as much, and shows under both Returned and
   Unsupplied. A shipment is late if its own date is after its order's due date.
+- A reschedule gives what's left of an order a new due date, which these rules then use. But **an
+  order that was already overdue is still measured by the date that it missed,** though the report
+  lists it by the new one. So date the entry on the day that the change was agreed.
 - A surplus carries forward to the next period. A shortfall doesn't.
 - A notice for a period that ended short starts a make-up period on the next day. The notice covers
   those days, and reaches back to the first day of the period that it's given in, whether or not
@@ -122,7 +125,8 @@ Proved of the library, from `Book` down, for every call that returns:
   period counts for as much at the close if it's shipped on a day that the notice covers, before or
   after the notice, as if it never is.
 - **Notices.** A notice moves just the days that it covers, to the missed period. It never adds to
-  the shortfall of a period that was over when it was given.
+  the shortfall of a period that was over when it was given. Its last day is the latest of those that
+  the grant's days and the right's extensions give.
 - **Concessions.** Each is added to the right's list, and changes the targets or the last day by just
   its terms. The targets add up to those that were set, less what was waived. When it's entered, a
   concession moves no shipment, adds to no surplus, and adds to the shortfall of no period that's
@@ -136,6 +140,10 @@ Proved of the library, from `Book` down, for every call that returns:
 - **Unsupplied orders.** An order lowers a target by its whole amount from the day after it's due,
   though nothing is shipped. Whether the exporter ships it on the due date, late, never or with
   defects changes no shortfall from then on. What is short or overdue can't be canceled.
+- **New due dates.** Only a reschedule changes a due date, and only its own order's. It changes no
+  shipment, and nothing that counts as of its own date or an earlier one. It moves just the relief
+  that what's left of the order would earn, and none at all if the order has been overdue. For such
+  an order, "due" in this list means the first date that it missed.
 - **Returns and cancellations.** Sending back goods that came late changes no shortfall, whatever
   the reason. Any other unwanted return takes just its amount off the period that its shipment
   counts toward. A cancellation takes just its amount off the relief in the period that its order
@@ -155,11 +163,11 @@ Where the proofs stop:
   are accepted, and the reason that a refusal gives.
 
 The tests compare the library with a separate day-by-day model on random histories, which have
-concessions, several rights, and territories that are granted again. They write such histories as
-journals with their dates out of order, and compare the book and both commands' output as of dates
-before, among and after the entries. One script runs the command on a journal of 385,000 lines, and
-again with 145,000 concessions added. Another adds the library to a new project and runs the example
-above.
+concessions, new due dates, several rights, and territories that are granted again. They write such
+histories as journals with their dates out of order, and compare the book and both commands' output
+as of dates before, among and after the entries. One script runs the command on a journal of 385,000
+lines, again with 145,000 concessions added, and again with 96,000 reschedules. Another adds the
+library to a new project and runs the example above.
 
 Checked at run time: that time doesn't move backward, that no target falls below 0, and that no sum
 overflows. An order or a deferral is refused before the orders' total or a target could overflow.
