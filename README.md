@@ -114,53 +114,56 @@ test "a target that's never made up opens the territory" {
 ```
 
 ## What's proved, and what's tested
-Proved of the library, from `Book` down, for every call that returns:
+These rules are proved of the library, from `Book` down, for every call that returns. If an order was
+rescheduled once it was overdue, "due" and "late" go by the first date that it missed.
 - **Ending.** Exclusivity ends only after a notice for a period that was over and short, and a
-  make-up period of the agreed or extended length that closed with a shortfall. It then does end, for
-  good. Nobody loses a right over a period whose whole target is met by the shipments and unfilled
-  orders that count toward it, over a withdrawn notice, or within any extension that they were
-  given, even if its notice was withdrawn.
+  make-up period that closed with a shortfall. It then does end, for good. A withdrawn notice never
+  ends it, and it never ends within an extension, even one whose notice was withdrawn.
+- **A target that's met.** Nobody loses a right over a period whose target is met by what counts
+  toward it: its shipments and overdue orders, less unwanted returns of goods that came on time.
 - **Making up.** The amount left to make up is the missed period's shortfall, and waiting never adds
   to it. An ended right shows the shortfall that it closed with. An order that's due in a make-up
-  period counts for as much at the close if it's shipped on a day that the notice covers, before or
-  after the notice, as if it never is.
-- **Notices.** A notice moves just the days that it covers, to the missed period. It never adds to
-  the shortfall of a period that was over when it was given. Its last day is the latest of those that
-  the grant's days and the right's extensions give.
+  period makes up the same amount whether it's shipped on a day that the notice covers, or never.
+- **Notices.** A notice moves just the days that it covers to the missed period. It never adds to
+  the shortfall of a period that was over when it was given. Its make-up period lasts for the grant's
+  number of days, or through the latest day that an extension has given, if that's later.
 - **Concessions.** Each is added to the right's list, and changes the targets or the last day by just
   its terms. The targets add up to those that were set, less what was waived. When it's entered, a
   concession moves no shipment, adds to no surplus, and adds to the shortfall of no period that's
   over.
-- **Entries.** An entry is accepted just when it can be true, as `Right.accepts` in src/right.stet
-  spells out, or is a new grant of a territory that nobody holds. It then reaches its own right and
-  no other. A refused entry changes nothing, and the passing of time drops no right or entry.
-- **Shipments.** A shipment adds to the shipments of exactly one period. Only a notice moves it,
-  whole and at most once. The periods add up to all that was shipped. However early or late it is,
-  the same goods don't also lower the target of the period that they were due in.
-- **Unsupplied orders.** An order lowers a target by its whole amount from the day after it's due,
-  though nothing is shipped. Whether the exporter ships it on the due date, late, never or with
-  defects changes no shortfall from then on. What is short or overdue can't be canceled.
+- **Entries.** A new right is granted just when nobody holds its territory. Any other entry is
+  accepted just when it meets the conditions of `Right.accepts` in src/right.stet. An entry changes
+  only its own right, and a refused one changes nothing. The passing of time drops no right or entry.
+- **Shipments.** A shipment counts toward exactly one period. Only a notice moves it, whole and at
+  most once. The periods add up to all that was shipped. However early or late goods are shipped,
+  they stop counting as an unfilled order.
+- **Unsupplied orders.** An order that isn't shipped lowers a target by its whole amount from the day
+  after it's due. From then on, every shortfall is the same whether the goods were shipped on the due
+  date, late or never, or came back as defective. What's reported short or overdue can't be canceled.
 - **New due dates.** Only a reschedule changes a due date, and only its own order's. It changes no
-  shipment, and nothing that counts as of its own date or an earlier one. It moves just the relief
-  that what's left of the order would earn, and none at all if the order has been overdue. For such
-  an order, "due" in this list means the first date that it missed.
+  shipment, and no period's figures as of its own date or an earlier one. It changes only when, and
+  in which period, what's left of the order would lower a target. If the order has been overdue, it
+  doesn't change that either.
 - **Returns and cancellations.** Sending back goods that came late changes no shortfall, whatever
   the reason. Any other unwanted return takes just its amount off the period that its shipment
-  counts toward. A cancellation takes just its amount off the relief in the period that its order
-  was due in. Any other period changes only by the surplus that it's carried.
+  counts toward. Canceled goods just stop lowering the target of the period that they were due in.
+  Any other period changes only by the surplus that's carried into it.
 - **Surpluses.** Each period starts with exactly the surplus of the one before.
 - **Appointments.** No territory is exclusive under two rights, and an appointment is blocked just
   when one holds it. The answer names that right, or else the last one to be granted the territory.
 
 Where the proofs stop:
-- They don't say that shipping early is harmless before the days that a notice covers, and it isn't
-  always (limit 2 above).
-- They don't say that buying a period's target within its dates meets it. What's bought on a day
-  that a notice covers counts toward the missed period, and its excess may not come back (limit 3).
-- They begin at `Book`. Reading the journal, putting it in date order, stopping at the date that's
-  asked for, and all that the command prints or exits with are only tested.
-- Which spellings are the same product line is only tested, as are which countries and product lines
-  are accepted, and the reason that a refusal gives.
+- **Goods that we can't supply protect a right only once they're overdue.** If they're due after the
+  make-up period, or are rescheduled to then before they're overdue, the right can end even though
+  they were reported short (limit 1 above).
+- **A distributor can buy a period's whole target and still lose the right over that period,** since
+  the goods may count toward an earlier one. That can happen if they're shipped early (limit 2), or
+  on a day that a notice covers (limit 3), even a notice that's then withdrawn. It can also happen if
+  they were overdue in the earlier period, even though a new date was then agreed.
+- The proofs begin at `Book`. Reading the journal, putting it in date order, stopping at the date
+  that's asked for, and all that the command prints or exits with are only tested.
+- Whether two countries and product lines make the same territory is only tested (see limit 4). So
+  are which of them are accepted, and the reason that a refusal gives.
 
 The tests compare the library with a separate day-by-day model on random histories, which have
 concessions, new due dates, several rights, and territories that are granted again. They write such
