@@ -763,3 +763,37 @@ test "overdue goods are still late by their new date, and can't be canceled" wit
       + "if the distributor was at fault, date the cancellation no later than that",
   )
 }
+
+fn shortage_reason(short: Int, due: Str) -> Text {
+  "the order has a shortage of {short}.00, so it can't be rescheduled until after {due}"
+}
+
+test "an order with a shortage can't be rescheduled until it has been overdue" with scenarios {
+  journal: List<Text> = [the_order(), entries.shortage("2025-12-01", "A", 5)]
+  (day, due) =
+    each(("2025-12-10", "2026-03-01"), ("2025-12-15", "2026-03-01"), ("2025-12-10", "2025-12-12"))
+  expect_refusal(journal + [entries.reschedule(day, "A", due)], shortage_reason(5, "2025-12-15"))
+
+  with_entries(journal + [entries.reschedule("2025-12-16", "A", due: "2026-03-01")], () => {
+    expect figures_on("2026-01-05", :unsupplied) == "20 0 0"
+    expect figures_on("2026-01-05", :shortfall) == "0 100 100"
+  })
+}
+
+test "goods leave a make-up period only if they're put off before their shortage" with scenarios {
+  journal: List<Text> = [
+    the_notice(),
+    entries.order("2026-01-12", "A", due: "2026-02-01", amount: 20),
+    entries.shortage("2026-01-15", "A", 20),
+  ]
+  with_entries(journal, () => { expect standing_on("2026-02-10") == "Exclusive." })
+  expect_refusal(
+    journal + [entries.reschedule("2026-01-20", "A", due: "2026-03-01")],
+    shortage_reason(20, "2026-02-01"),
+  )
+
+  with_entries(journal + [entries.reschedule("2026-01-14", "A", due: "2026-03-01")], () => {
+    expect standing_on("2026-02-10")
+      == "Not exclusive. The make-up period closed on 2026-02-09, 20.00 short."
+  })
+}
