@@ -71,6 +71,13 @@ pub type Purchases {
     }
   }
 
+  // Once any of an order is reported short, nothing moves the date that it's measured by.
+  claim every method {
+    every id, was in old @orders {
+      if was.short > 0 { @orders.get(id) is some(now) and now.deadline() == was.deadline() }
+    }
+  }
+
   // No order or shipment is dropped or changes its amount, and no shipment its date or lateness.
   claim every method {
     every id, was in old @orders { @orders.get(id) is some(now) and now.amount == was.amount }

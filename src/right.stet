@@ -282,7 +282,7 @@ pub fn Right.record(edit self, event: Event) fails Refusal {
   }
 
   // Whether the exporter ships on the due date, late, never or with defects makes no difference.
-  // Nor does sending back goods that came late, or giving overdue ones a new date.
+  // Nor does sending back goods that came late, or giving overdue or short ones a new date.
   claim every period: Int, day: Date {
     if (old self).is_up_to_exporter(event, day) {
       @calendar == old @calendar and @counted(period, day) == (old self).counted(period, day)
@@ -725,7 +725,7 @@ spec fn Right.is_up_to_exporter(self, event: Event, day: Date) -> Bool {
       and order.deadline() <= @today
       and order.deadline() < day
     :reschedule(change) => @purchases.orders.get(change.order) is some(order)
-      and (order.due < @today or order.missed is not none)
+      and (order.due < @today or order.missed is not none or order.short > 0)
     :grant(_) | :target(_) | :order(_) | :cancellation(_) | :notice(_) => false
     :waiver(_) | :deferral(_) | :extension(_) | :withdrawal => false
   }
