@@ -7,10 +7,6 @@
    failed to ship. So the entry is accepted, and the report lists the order by its new date, but it's
    still measured by the date that was missed. If the new date was agreed in time, date the entry on
    that day. The alternatives are to refuse the entry, or to make an exception to rule 3.
-2. **Should goods that were reported short move with a new due date?** Here they do, if the order
-   isn't overdue, since the exporter isn't late yet (README.md's limit 1). They still can't be
-   canceled. But a later date can take their relief out of a period or a make-up period, and so cost
-   the right. The alternative is to refuse such a date while any of the order is short.
 
 ## Rules that must always hold
 1. I lose my exclusivity only after a notice, and a make-up period that closes with a shortfall.
@@ -32,6 +28,8 @@
     shortfall of no period that's over.
 13. A new due date changes nothing about the goods that were already shipped, and no answer for an
     earlier date.
+14. Once goods of mine are reported short, no new due date for their order changes any shortfall of
+    mine, on any date.
 
 ## Other rules
 - An answer for a date includes that date's entries. A due date or a make-up period's last day has
@@ -57,6 +55,8 @@
 - A reschedule makes what's left of an order due on a new date, earlier or later, even after the
   right has ended. It's refused if nothing is left to ship, or if the date is the present one or is
   before the entry's own.
+- If a backdated shortage comes before a reschedule of an order that hadn't been overdue, the journal
+  is refused at the reschedule's line. The same goes for a journal written under earlier rules.
 - Once an order has been overdue, a new date changes only its row under "Unfilled order". What's left
   still lowers the target for the first date that was missed, counts there as a late shipment when it
   comes, and can't be canceled.

@@ -22,6 +22,8 @@ give no answer, if the command line or any line of the journal is wrong.
 - A reschedule gives what's left of an order a new due date, which these rules then use. But **an
   order that was already overdue is still measured by the date that it missed,** though the report
   lists it by the new one. So date the entry on the day that the change was agreed.
+- Once any of an order is reported short, it can't be rescheduled, earlier or later, until it has
+  been overdue.
 - A surplus carries forward to the next period. A shortfall doesn't.
 - A notice for a period that ended short starts a make-up period on the next day. The notice covers
   those days, and reaches back to the first day of the period that it's given in, whether or not
@@ -142,8 +144,8 @@ rescheduled once it was overdue, "due" and "late" go by the first date that it m
   date, late or never, or came back as defective. What's reported short or overdue can't be canceled.
 - **New due dates.** Only a reschedule changes a due date, and only its own order's. It changes no
   shipment, and no period's figures as of its own date or an earlier one. It changes only when, and
-  in which period, what's left of the order would lower a target. If the order has been overdue, it
-  doesn't change that either.
+  in which period, what's left of the order would lower a target. If the order has been overdue, or
+  any of it is reported short, it doesn't change that either, and so changes no shortfall on any date.
 - **Returns and cancellations.** Sending back goods that came late changes no shortfall, whatever
   the reason. Any other unwanted return takes just its amount off the period that its shipment
   counts toward. Canceled goods just stop lowering the target of the period that they were due in.
@@ -154,8 +156,8 @@ rescheduled once it was overdue, "due" and "late" go by the first date that it m
 
 Where the proofs stop:
 - **Goods that we can't supply protect a right only once they're overdue.** If they're due after the
-  make-up period, or are rescheduled to then before they're overdue, the right can end even though
-  they were reported short (limit 1 above).
+  make-up period, or are rescheduled to then before they're short or overdue, the right can end even
+  though they're then reported short (limit 1 above).
 - **A distributor can buy a period's whole target and still lose the right over that period,** since
   the goods may count toward an earlier one. That can happen if they're shipped early (limit 2), or
   on a day that a notice covers (limit 3), even a notice that's then withdrawn. It can also happen if

@@ -708,12 +708,11 @@ test "a reschedule needs goods that are left, and another date that isn't past" 
   expect_refusal([the_order(), entries.reschedule("2025-11-20", order, due)], reason)
 }
 
-// NOTES.md has this as an open question.
-test "goods that were reported short move with their order, and stay short" with scenarios {
+test "goods that are put off and then reported short go by their new date" with scenarios {
   journal: List<Text> = [
     the_order(),
-    entries.shortage("2025-12-01", "A", 15),
     entries.reschedule("2025-12-10", "A", due: "2026-03-01"),
+    entries.shortage("2025-12-10", "A", 15),
   ]
   with_entries(journal, () => {
     expect report_on("2026-01-05").last() == "A 2026-03-01 15.00 0.00 5.00"

@@ -29,7 +29,15 @@ pub type Step =
   | withdraw
 
 pub data Page { target: Int = 0, shipped: Int = 0, returned: Int = 0, unsupplied: Int = 0 }
-pub data Owed { due: Int, open: Int, short: Int = 0, relieved: Int? = none }
+
+pub data Owed {
+  due: Int,
+  open: Int,
+  short: Int = 0,
+  had_shortage: Bool = false,
+  relieved: Int? = none,
+}
+
 pub data Sent { period: Int, kept: Int, is_late: Bool }
 pub data Warning { period: Int, day: Int, last_day: Int }
 pub data Loss { warning: Warning, shortfall: Int }
@@ -133,6 +141,7 @@ pub fn Clerk.enter(edit self, step: Step) -> Bool {
       if amount > order.open { return false }
       order.open -= amount
       order.short += amount
+      order.had_shortage = true
     }
     :cancel(at, amount) => {
       edit order = @orders.get(at) else return false
@@ -142,6 +151,7 @@ pub fn Clerk.enter(edit self, step: Step) -> Bool {
     :reschedule(at, due) => {
       edit order = @orders.get(at) else return false
       if order.open + order.short == 0 or due == order.due or due < @day { return false }
+      if order.had_shortage and order.relieved is none { return false }
       order.due = due
     }
     :take_back(at, amount, is_defective) => {

@@ -74,7 +74,9 @@ pub type Purchases {
   // Once any of an order is reported short, nothing moves the date that it's measured by.
   claim every method {
     every id, was in old @orders {
-      if was.short > 0 { @orders.get(id) is some(now) and now.deadline() == was.deadline() }
+      if was.short > 0 {
+        @orders.get(id) is some(now) and now.deadline() == was.deadline()
+      }
     }
   }
 
@@ -178,11 +180,16 @@ internal fn Purchases.cancel(edit self, today: Date, order_id: Str, amount: Amou
   order.canceled += amount
 }
 
+// An order with a shortage has to miss its date first, or a new one would move its relief.
 internal fn Purchases.reschedule(edit self, today: Date, order_id: Str, due: Date) {
   claim if fails { identical(self, old self) } else { @has_moved_relief_of(order_id, old self) }
 
   edit order = @orders.get(order_id) else fail Refusal.unknown_order(order_id)
   if order.unshipped() == 0 { fail Refusal.nothing_left_to_ship(order_id) }
+  if order.short > 0 and today <= order.deadline() {
+    fail Refusal.order_has_shortage(order.short, order.deadline())
+  }
+
   if due == order.due { fail Refusal.already_due_on(due) }
   if due < today { fail Refusal.new_due_in_the_past }
 

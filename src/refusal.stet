@@ -16,6 +16,7 @@ pub type Refusal =
   | more_than_is_left(left: Money)
   | order_is_overdue(due: Date)
   | nothing_left_to_ship(order: Text)
+  | order_has_shortage(short: Money, due: Date)
   | already_due_on(due: Date)
   | new_due_in_the_past
   | not_exclusive
@@ -48,6 +49,8 @@ pub fn Refusal.message(self) -> Text {
     :order_is_overdue(due) => "the order was due on {due}, so it counts as unsupplied; "
       + "if the distributor was at fault, date the cancellation no later than that"
     :nothing_left_to_ship(order) => "the order {order} has nothing left to ship"
+    :order_has_shortage(short, due) =>
+      "the order has a shortage of {short}, so it can't be rescheduled until after {due}"
     :already_due_on(due) => "the order is already due on {due}"
     :new_due_in_the_past => "the new due date can't be before the entry's own date"
     :not_exclusive => "the right is no longer exclusive"

@@ -615,6 +615,7 @@ pub spec fn Right.accepts(self, event: Event) -> Bool {
       and order.shipped + order.canceled + order.short + part.amount <= order.amount
     :reschedule(change) => orders.get(change.order) is some(order)
       and order.shipped + order.canceled < order.amount
+      and (order.short == 0 or order.due < @today or order.missed is not none)
       and change.due != order.due
       and @today <= change.due
     :goods_return(goods) => @purchases.shipments.get(goods.shipment) is some(shipment)
