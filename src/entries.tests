@@ -13,11 +13,11 @@ fn target(through: Str) -> Text {
   entry("2025-01-01", "'target','through':'{through}','amount':100")
 }
 
-pub fn order(day: Str, id: Str, due: Str, amount: Int) -> Text {
+pub fn order(day: Str, id: Str, due: Str, amount: Money) -> Text {
   entry(day, "'order','id':'{id}','due':'{due}','amount':{amount}")
 }
 
-pub fn shipment(day: Str, id: Str, order_id: Str, amount: Int) -> Text {
+pub fn shipment(day: Str, id: Str, order_id: Str, amount: Money) -> Text {
   entry(day, "'shipment','id':'{id}','order':'{order_id}','amount':{amount}")
 }
 
@@ -38,7 +38,7 @@ pub fn goods_return(day: Str, shipment_id: Str, amount: Int, reason: Str) -> Tex
 }
 
 // An order that's placed, due and shipped on one day.
-pub fn purchase(day: Str, amount: Int) -> Text {
+pub fn purchase(day: Str, amount: Money) -> Text {
   order(day, day, day, amount) + shipment(day, day, day, amount)
 }
 
