@@ -46,13 +46,15 @@ pub fn Book.advance_to(edit self, day: Date) {
   claim every id, was in old @rights { identical(@rights[id], was.advanced_to(day)) }
   claim every id, was in old @rights { @rights[id].has_the_entries_of(was) }
 
-  // A right only ends with a make-up period that has just closed, for a target that wasn't met.
+  // A right only ends with a make-up period that has just closed, for a target that wasn't met, and
+  // while its distributor is behind overall.
   claim every id, was in old @rights {
     if @rights[id].lapse != was.lapse {
       @rights[id].lapse is some(lapse)
         and was.calendar.make_ups.last() == lapse.make_up
         and old @today <= lapse.make_up.last_day < day
         and was.misses_target_at_close(lapse.make_up)
+        and was.misses_total_at_close(lapse.make_up)
     }
   }
 

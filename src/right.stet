@@ -105,6 +105,14 @@ pub type Right {
   // An end is final.
   claim every method { old @lapse is none or @lapse == old @lapse }
 
+  // Nobody loses a right if the periods that were over at the notice have together met the total of
+  // their targets.
+  claim every method {
+    if old @lapse is none and @lapse is some(lapse) {
+      (old self).misses_total_at_close(lapse.make_up)
+    }
+  }
+
 pub fn Right.new(today: Date, grant: Grant) -> Right {
   claim result.is_exclusive() and result.today == today and result.grant == grant
   claim result.territory == Territory(grant.country, grant.product_line)
@@ -144,6 +152,13 @@ pub fn Right.advance_to(edit self, day: Date) {
   // Nobody loses a right over a period whose whole target is met by what counts toward it.
   claim if @lapse != old @lapse and @lapse is some(lapse) {
     (old self).misses_target_at_close(lapse.make_up)
+  }
+
+  // A surplus that one period has used doesn't also save the right from another's shortfall.
+  claim if @calendar.unfinished_make_up(old @today) is some(make_up) and make_up.last_day < day {
+    if @is_exclusive() and make_up.last_day.plus_days(1) is some(day_after) {
+      (old self).is_enough_to_make_up(0, make_up, day_after)
+    }
   }
 
   if @calendar.unfinished_make_up(@today) is some(make_up) and make_up.last_day < day {
@@ -535,6 +550,22 @@ pub spec fn Right.misses_target_at_close(self, make_up: MakeUp) -> Bool {
   make_up.last_day.plus_days(1) is some(day_after)
     and @calendar.targets.get(make_up.period) is some(target)
     and @counted(make_up.period, day_after) < target.amount
+}
+
+// The same, for all the periods that were over at the notice, taken together.
+pub spec fn Right.misses_total_at_close(self, make_up: MakeUp) -> Bool {
+  over = range_list(0, @calendar.period_on(make_up.noticed))
+  make_up.last_day.plus_days(1) is some(day_after)
+    and over.sum(period => @counted(period, day_after)) < over.sum(period => @target_of(period))
+}
+
+// Whether an amount covers the missed period's shortfall. If it needs a surplus to help, it has to
+// cover every period that was over at the notice, with just the surplus that none of them has used.
+spec fn Right.is_enough_to_make_up(self, amount: Money, make_up: MakeUp, day: Date) -> Bool {
+  over = @calendar.period_on(make_up.noticed)
+  shortfalls = range_list(0, over).sum(period => max(-@balance(period, day), 0))
+  unused = max(@balance(over - 1, day), 0)
+  amount >= -@balance(make_up.period, day) or amount + unused >= shortfalls
 }
 
 // Whether a day is the latest of those that the grant and the extensions give a notice of today.
