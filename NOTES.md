@@ -30,6 +30,9 @@
     earlier date.
 14. Once goods of mine are reported short, no new due date for their order changes any shortfall of
     mine, on any date.
+15. I never lose my right if, at the close, the periods that were over at the notice have together
+    met the total of their targets.
+16. A surplus that I've used for one of those periods doesn't also make up for another.
 
 ## Other rules
 - An answer for a date includes that date's entries. A due date or a make-up period's last day has
@@ -75,7 +78,7 @@
 - A waiver or a deferral isn't undone by what happens later. If the goods are bought after all, or
   an awaited order falls overdue, the excess is a surplus like any other.
 - A deferral is refused if it would raise a target above the largest amount that can be counted.
-- A return during a make-up period can raise the shortfall above what it was at the notice. One that
+- A return during a make-up period can leave more to make up than there was at the notice. One that
   reopens a shortfall after the close ends nothing without a new notice.
 - Once a right has ended, its purchases are still measured, and its territory may be granted again,
   to anyone. Whether a contract allows that is left to the sales team.

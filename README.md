@@ -31,7 +31,13 @@ give no answer, if the command line or any line of the journal is wrong.
 - From the notice on, whatever would count on a day that it covers counts toward the missed period,
   and any excess is its surplus. The shortfall is judged before the notice reaches back, so it may
   leave 0.00 to make up at once. Figures for dates before the notice don't change.
-- If the missed period is still short after the make-up period's last day, exclusivity ends.
+- What's left to make up is the missed period's shortfall, or what the distributor is behind overall
+  if that's less. Behind overall means the total of the targets, as they stand, of all the periods
+  that were over at the notice, less all that counts toward them: Shipped, less Returned, plus
+  Unsupplied. It's never below 0.
+- If anything is left to make up after the make-up period's last day, exclusivity ends, that much
+  short. Otherwise the right is kept. Any shortfall stays in the table and is still owed, so a later
+  notice may be given for it.
 
 ## Concessions
 A concession takes effect from its own place in date order, and is refused once the right has ended.
@@ -119,13 +125,17 @@ test "a target that's never made up opens the territory" {
 These rules are proved of the library, from `Book` down, for every call that returns. If an order was
 rescheduled once it was overdue, "due" and "late" go by the first date that it missed.
 - **Ending.** Exclusivity ends only after a notice for a period that was over and short, and a
-  make-up period that closed with a shortfall. It then does end, for good. A withdrawn notice never
-  ends it, and it never ends within an extension, even one whose notice was withdrawn.
+  make-up period that closed with something left to make up. It then does end, for good. A withdrawn
+  notice never ends it, and it never ends within an extension, even one whose notice was withdrawn.
 - **A target that's met.** Nobody loses a right over a period whose target is met by what counts
   toward it: its shipments and overdue orders, less unwanted returns of goods that came on time.
-- **Making up.** The amount left to make up is the missed period's shortfall, and waiting never adds
-  to it. An ended right shows the shortfall that it closed with. An order that's due in a make-up
-  period makes up the same amount whether it's shipped on a day that the notice covers, or never.
+  Nor does anyone lose one if, at the close, the periods that were over at the notice have together
+  met the total of their targets.
+- **Making up.** The amount left to make up is the smaller of the missed period's shortfall and what
+  the distributor is behind overall, and waiting never adds to it. Only a surplus that none of those
+  periods has used, and that their other shortfalls don't need, can bring it below that shortfall.
+  An ended right shows the amount that it closed with. An order that's due in a make-up period makes
+  up the same amount whether it's shipped on a day that the notice covers, or never.
 - **Notices.** A notice moves just the days that it covers to the missed period. It never adds to
   the shortfall of a period that was over when it was given. Its make-up period lasts for the grant's
   number of days, or through the latest day that an extension has given, if that's later.
@@ -158,10 +168,10 @@ Where the proofs stop:
 - **Goods that we can't supply protect a right only once they're overdue.** If they're due after the
   make-up period, or are rescheduled to then before they're short or overdue, the right can end even
   though they're then reported short (limit 1 above).
-- **A distributor can buy a period's whole target and still lose the right over that period,** since
-  the goods may count toward an earlier one. That can happen if they're shipped early (limit 2), or
-  on a day that a notice covers (limit 3), even a notice that's then withdrawn. It can also happen if
-  they were overdue in the earlier period, even though a new date was then agreed.
+- **A distributor who is behind overall can buy a period's whole target and still lose the right over
+  that period,** since the goods may count toward an earlier one. That can happen if they're shipped
+  early (limit 2), or on a day that a notice covers (limit 3), even a notice that's then withdrawn.
+  It can also happen if they were overdue in the earlier period, though a new date was then agreed.
 - The proofs begin at `Book`. Reading the journal, putting it in date order, stopping at the date
   that's asked for, and all that the command prints or exits with are only tested.
 - Whether two countries and product lines make the same territory is only tested (see limit 4). So

@@ -96,6 +96,19 @@ fn carry_forward(edit measures: List<Measure>) {
   }
 }
 
+// Returns the missed period's shortfall, or what the periods are behind together if that's less.
+pub fn left_to_make_up(periods: [Measure], missed: Size) -> Money {
+  require missed < periods.size
+
+  // This leaves out what's carried in, which is already in the period that bought it. It's in wide
+  // cents, since the targets can add up to more than a Money holds.
+  behind = periods.sum(each => {
+    i128((each.target - (each.shipped - each.returned + each.unsupplied)).units)
+  })
+
+  Money.units(Int(min(max(behind, 0), i128(periods[missed].shortfall().units))))
+}
+
 pub spec fn carried_into(period: Int, measures: [Measure]) -> Money {
   before = measures.get(period - 1) else return 0
   max(before.carried_in + before.shipped - before.returned + before.unsupplied - before.target, 0)

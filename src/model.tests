@@ -94,6 +94,18 @@ pub fn Clerk.missing(self) -> List<Int> {
 
 pub fn Clerk.shortfalls(self) -> List<Int> { @missing().map(missing => max(missing, 0)) }
 
+pub fn Clerk.left_to_make_up(self, warning: Warning) -> Int {
+  var targets = 0, counted = 0
+  for period, end in @period_ends {
+    if end >= warning.day { continue }
+    page = @pages[period]
+    targets += page.target
+    counted += page.shipped - page.returned + page.unsupplied
+  }
+
+  min(@shortfalls()[warning.period], max(targets - counted, 0))
+}
+
 pub fn Clerk.close_day(edit self) {
   period = @open_page()
   for edit order in @orders {
@@ -103,7 +115,7 @@ pub fn Clerk.close_day(edit self) {
   }
 
   if @warning is some(warning) and @day == warning.last_day {
-    shortfall = @shortfalls()[warning.period]
+    shortfall = @left_to_make_up(warning)
     if shortfall > 0 { @loss = Loss { warning, shortfall } }
     @warning = none
   }
@@ -303,7 +315,7 @@ fn Clerk.standing(self) -> Standing {
   }
 
   warning = @warning else return :exclusive
-  :making_up(warning.make_up(), Money(@shortfalls()[warning.period]))
+  :making_up(warning.make_up(), Money(@left_to_make_up(warning)))
 }
 
 pub fn expect_agreement(right: Right, clerk: Clerk) {

@@ -30,7 +30,7 @@ pub fn summary_of(office: Office, at: Int) -> List<Text> {
   standing = if clerk.loss is some(loss) {
     "Not exclusive. The make-up period closed on {last_day}, {loss.shortfall}.00 short."
   } else {
-    "Exclusive, with {clerk.shortfalls()[warning.period]}.00 left to make up by {last_day}."
+    "Exclusive, with {clerk.left_to_make_up(warning)}.00 left to make up by {last_day}."
   }
 
   through = on_day(clerk.period_ends[warning.period])

@@ -44,7 +44,7 @@ pub data Reschedule { order: Text, due: Date }
 pub data Return { shipment: Text, amount: Amount, reason: ReturnReason }
 pub data Notice { period_through: Date }
 
-// The make-up period that ended a right's exclusivity, and the shortfall that it closed with.
+// The make-up period that ended a right's exclusivity, and what was left to make up at its close.
 pub data Lapse { make_up: MakeUp, shortfall: Amount }
 
 pub type Standing =
@@ -134,10 +134,10 @@ pub fn Right.advance_to(edit self, day: Date) {
   require @today <= day
   claim identical(self, Right { ..old self, today: day, lapse: @lapse })
 
-  // Exclusivity ends if a make-up period closes with a shortfall, and not otherwise.
+  // Exclusivity ends if a make-up period closes with something left to make up, and not otherwise.
   claim if @calendar.unfinished_make_up(old @today) is some(make_up) and make_up.last_day < day {
     if make_up.last_day.plus_days(1) is some(day_after) {
-      @is_exclusive() == ((old self).measures_on(day_after)[make_up.period].shortfall() == 0)
+      @is_exclusive() == ((old self).owed_for(make_up, day_after) == 0)
     }
   } else {
     @lapse == old @lapse
@@ -146,7 +146,7 @@ pub fn Right.advance_to(edit self, day: Date) {
   // The shortfall on record is the one that the make-up period closed with.
   claim if @lapse != old @lapse and @lapse is some(lapse) {
     lapse.make_up.last_day.plus_days(1) is some(day_after)
-      and lapse.shortfall == (old self).measures_on(day_after)[lapse.make_up.period].shortfall()
+      and lapse.shortfall == (old self).owed_for(lapse.make_up, day_after)
   }
 
   // Nobody loses a right over a period whose whole target is met by what counts toward it.
@@ -172,7 +172,17 @@ pub fn Right.advance_to(edit self, day: Date) {
 
 fn Right.closing_shortfall(self, make_up: MakeUp) -> Money {
   day_after = make_up.last_day.plus_days(1) else panic("a later day has been reached")
-  @measures_on(day_after)[make_up.period].shortfall()
+  @left_to_make_up(make_up, day_after)
+}
+
+fn Right.left_to_make_up(self, make_up: MakeUp, day: Date) -> Money {
+  require make_up.period < @calendar.period_on(make_up.noticed)
+  claim result == @owed_for(make_up, day)
+  claim @is_enough_to_make_up(result, make_up, day)
+
+  over = @calendar.period_on(make_up.noticed)
+  proof behind_is_shortfalls_less_surplus(self, over, day)
+  measure.left_to_make_up(@measures_on(day)[..over], make_up.period)
 }
 
 // Records something that happened today, or fails with a Refusal.
@@ -465,19 +475,16 @@ pub fn Right.standing(self) -> Standing {
     not make_up.is_withdrawn and make_up.noticed <= @today <= make_up.last_day
   }
 
-  // What's left to make up is the missed period's shortfall.
+  // What's left to make up is what the close would go by, and uses no surplus twice.
   claim if result is :making_up(make_up, still_to_buy) {
-    measures = @measures()
-    missed = make_up.period
-    bought_or_owed = measure.carried_into(missed, measures) + @counted(missed, @today)
     @calendar.make_ups.last() == make_up
-      and still_to_buy == measures[missed].shortfall()
-      and still_to_buy == max(@calendar.targets[missed].amount - bought_or_owed, 0)
+      and still_to_buy == @owed_for(make_up, @today)
+      and @is_enough_to_make_up(still_to_buy, make_up, @today)
   }
 
   if @lapse is some(lapse) { return :ended(lapse) }
   make_up = @calendar.unfinished_make_up(@today) else return :exclusive
-  :making_up(make_up, @measures()[make_up.period].shortfall())
+  :making_up(make_up, @left_to_make_up(make_up, @today))
 }
 
 // Returns a measure for each target, and then one for the time after the last target.
@@ -543,6 +550,18 @@ pub spec fn Right.has_the_entries_of(self, other: Right) -> Bool {
     and @calendar == other.calendar
     and identical(@purchases, other.purchases)
     and @concessions == other.concessions
+}
+
+// What's left to make up as of a day: the smaller of the missed period's shortfall and what the
+// distributor is behind overall, in the periods that were over at the notice.
+spec fn Right.owed_for(self, make_up: MakeUp, day: Date) -> Money {
+  behind = @behind(@calendar.period_on(make_up.noticed), day)
+  max(min(-@balance(make_up.period, day), behind), 0)
+}
+
+// The first periods' targets, less all that counts toward them as of a day.
+spec fn Right.behind(self, periods: Int, day: Date) -> Money {
+  range_list(0, periods).sum(period => @target_of(period) - @counted(period, day))
 }
 
 // Whether less than the missed period's target counts toward it when a make-up period closes.
@@ -774,8 +793,17 @@ pub proof fn same_counts_same_shortfall(a: Right, b: Right, period: Size, day: D
   measure.same_totals_carry_the_same(a.measures_on(day), b.measures_on(day), period)
 }
 
-// Time alone never adds to a shortfall, so a distributor who is told that nothing is left to make
-// up keeps its right unless more is entered.
+// Nor does such an event change what's left to make up.
+pub proof fn same_counts_same_owed(a: Right, b: Right, make_up: MakeUp, day: Date) {
+  require a.calendar == b.calendar, a.calendar.make_ups.has(make_up)
+  require every at: Int { a.counted(at, day) == b.counted(at, day) }
+  claim a.owed_for(make_up, day) == b.owed_for(make_up, day)
+
+  counting_more_keeps_the_balance(a, day, b, day, make_up.period)
+  counting_more_keeps_the_balance(b, day, a, day, make_up.period)
+}
+
+// Time alone never adds to a shortfall.
 pub proof fn waiting_adds_no_shortfall(right: Right, period: Size, day: Date) {
   require period <= right.calendar.targets.size, right.today <= day
   claim right.measures_on(day)[period].shortfall() <= right.measures()[period].shortfall()
@@ -783,6 +811,43 @@ pub proof fn waiting_adds_no_shortfall(right: Right, period: Size, day: Date) {
   prove every at: Int { right.counted(at, right.today) <= right.counted(at, day) }
 
   measure.larger_totals_carry_more(right.measures_on(right.today), right.measures_on(day), period)
+}
+
+// Nor does it add to what's left to make up, so a distributor who is told that nothing is left
+// keeps its right unless more is entered.
+pub proof fn waiting_adds_nothing_owed(right: Right, make_up: MakeUp, day: Date) {
+  require right.today <= day
+  claim right.owed_for(make_up, day) <= right.owed_for(make_up, right.today)
+
+  prove every at: Int { right.counted(at, right.today) <= right.counted(at, day) }
+
+  counting_more_keeps_the_balance(right, right.today, right, day, make_up.period)
+}
+
+proof fn counting_more_keeps_the_balance(
+  a: Right,
+  a_day: Date,
+  b: Right,
+  b_day: Date,
+  period: Int,
+) {
+  require a.calendar.targets == b.calendar.targets
+  require every at: Int { a.counted(at, a_day) <= b.counted(at, b_day) }
+  claim a.balance(period, a_day) <= b.balance(period, b_day)
+
+  if period > 0 {
+    counting_more_keeps_the_balance(a, a_day, b, b_day, period - 1)
+  }
+}
+
+// The first periods are behind by their shortfalls, less the surplus that the last of them leaves.
+proof fn behind_is_shortfalls_less_surplus(right: Right, periods: Int, day: Date) {
+  require periods > 0
+  claim right.behind(periods, day)
+    == range_list(0, periods).sum(period => max(-right.balance(period, day), 0))
+      - max(right.balance(periods - 1, day), 0)
+
+  if periods > 1 { behind_is_shortfalls_less_surplus(right, periods - 1, day) }
 }
 
 // A period stands no worse in another calendar, if neither it nor an earlier one loses a day there.

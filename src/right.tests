@@ -391,3 +391,16 @@ test "an extension can be repeated, up to the calendar's last day" {
   right.buy("A", 1)
   expect right.standing() is :making_up(_, 29)
 }
+
+test "a make-up period closes though the targets add up to more than the largest amount" {
+  var right = new_right()
+  right.record(:target(Target { through: date("2027-12-31"), amount: money.largest }))
+  right.record(:target(Target { through: date("2028-12-31"), amount: money.largest }))
+  right.on("2026-06-01")
+  right.buy("A", each(0.01, money.largest))
+  right.on("2029-01-10")
+  right.notify("2025-12-31")
+  expect right.standing() is :making_up(_, 100)
+  right.on("2029-06-01")
+  expect right.standing() is :ended(lapse) and lapse.shortfall == 100
+}
