@@ -909,3 +909,40 @@ test "a period that ends during the make-up period adds nothing to what's left" 
       == "Not exclusive. The make-up period closed on 2028-01-30, 5.00 short."
   })
 }
+
+// Grants skincare in a country to Lotus.
+fn to_lotus(day: Str, id: Str, country: Str) -> Text {
+  entries.grant(day).replace(`"R"`, `"` + id + `"`).replace(`"D"`, `"Lotus"`).replace("VN", country)
+}
+
+test "a yes from may-appoint names a later grant of that territory" with scenarios {
+  journal = [the_notice(), to_lotus("2026-04-01", "S", "VN"), to_lotus("2026-05-01", "T", "TH")]
+  warning = "A distributor may be appointed. No right had been granted for that country and "
+    + "product line by 2026-03-01, so check their spelling.\n"
+  with_entries(journal, () => {
+    expect run_command("may-appoint journal 2026-03-01 VN SKINCARE") == CommandResult {
+      stdout: "A second distributor may be appointed.\nR: D, skincare in VN\n"
+        + "Not exclusive. The make-up period closed on 2026-02-09, 20.00 short.\n"
+        + "Notice was given on 2026-01-10 for the period through 2025-12-31.\n"
+        + "But this territory is granted to Lotus from 2026-04-01, under S.\n",
+    }
+
+    expect run_command("may-appoint journal 2026-03-01 TH skincare") == CommandResult {
+      stdout: "{warning}But this territory is granted to Lotus from 2026-05-01, under T.\n",
+    }
+
+    expect run_command("may-appoint journal 2026-03-01 VN hair")
+      == CommandResult { stdout: warning }
+    for day in ["2026-02-09", "2026-04-01"] {
+      answered = run_command("may-appoint journal {day} VN skincare")
+      expect answered.exit_code == 1 and not answered.stdout.contains("But")
+    }
+  })
+}
+
+test "a later grant's names can't add a line to the answer" with scenarios {
+  with_entries([to_lotus("2026-05-01", `T\n1`, "TH").replace("Lotus", `Lo\ntus`)], () => {
+    expect run_command("may-appoint journal 2026-03-01 TH skincare").stdout.lines().last()
+      == "But this territory is granted to Lo\u{fffd}tus from 2026-05-01, under T\u{fffd}1."
+  })
+}
