@@ -6,7 +6,7 @@ import ./history { draw_history }
 import ./model { on_day }
 import ./money { Money }
 import ./office { Market }
-import ./printout { report_of, squeeze, summary_of }
+import ./printout { next_grant_of, report_of, squeeze, summary_of }
 
 const example: [u8] = embed "../example/journal.jsonl"
 const example_report: Str = embed "../example/report.txt"
@@ -95,7 +95,8 @@ test "may-appoint warns about a territory that it doesn't know" with scenarios {
   })
 }
 
-test "both commands say what the office knew on the day" (seed: u64) with scenarios {
+test "both commands say what the office knew, and a yes names the next grant" (seed: u64)
+    with scenarios {
   var rng = random.new(seed)
   history = draw_history(edit rng)
   text = history.journal(edit rng)
@@ -109,13 +110,15 @@ test "both commands say what the office knew on the day" (seed: u64) with scenar
     for market in Market.all {
       answered = run_command("may-appoint journal {day} {market.country} {market.product_line}")
       lines = squeeze(answered.stdout)
+      next_grant = next_grant_of(office, market, history.evenings)
       if office.desks.find_last_where(desk => desk.market == market) is some(at) {
         is_held = office.desks[at].clerk.is_exclusive()
         expect answered.exit_code == if is_held { 1 } else { 0 }
         expect lines[0] == "{if is_held { "No" } else { "A" }} second distributor may be appointed."
-        expect lines[1..] == summary_of(office, at)
+        expect lines[1..] == summary_of(office, at) + if is_held { [] } else { next_grant }
       } else {
         expect answered.exit_code == 0 and answered.stdout.contains("No right had been granted")
+        expect lines[1..] == next_grant
       }
     }
   })

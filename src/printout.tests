@@ -1,6 +1,6 @@
 // What the command should print for an office, with one space between columns and no blank lines.
 import ./model { Clerk, on_day }
-import ./office { Office, right_id }
+import ./office { Market, Office, right_id }
 
 pub fn squeeze(output: Str) -> List<Text> {
   output.lines().filter(line => not line.is_blank()).map(line => line.words().list().join(" "))
@@ -35,6 +35,20 @@ pub fn summary_of(office: Office, at: Int) -> List<Text> {
 
   through = on_day(clerk.period_ends[warning.period])
   [title, standing, "Notice was given on {on_day(warning.day)} for the period through {through}."]
+}
+
+// Returns the line for a market's next grant after an office's day, if any evening has one.
+pub fn next_grant_of(office: Office, market: Market, evenings: [Office]) -> List<Text> {
+  for later in evenings {
+    for at, desk in later.desks {
+      if at < office.desks.size or desk.market != market { continue }
+      return [
+        "But this territory is granted to D{at} from {on_day(later.day)}, under {right_id(at)}.",
+      ]
+    }
+  }
+
+  []
 }
 
 fn periods_of(clerk: Clerk) -> List<Text> {
