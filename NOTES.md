@@ -38,7 +38,8 @@
 - An answer for a date includes that date's entries. A due date or a make-up period's last day has
   passed only on the day after.
 - An answer for a future date supposes that nothing more is entered. A right that's granted after
-  the date doesn't block an appointment on it, so date a grant on the day that it's signed.
+  the date doesn't block an appointment on it, so date a grant on the day that it's signed. Only
+  `may-appoint` names such a grant, since the library's `Book` holds nothing after its own date.
 - Amounts have at most two decimal places, in one currency for each right. A target may be 0.
 - Ids are compared exactly. Those of orders and of shipments only have to differ within one right.
 - Product lines are the same if they differ only in case, a character's form (such as full-width),

@@ -12,6 +12,11 @@ small command that reads the sales team's journal and answers as of any date.
 second distributor may be appointed, and exits with 0 for yes and 1 for no. Both exit with 2, and
 give no answer, if the command line or any line of the journal is wrong.
 
+If the answer is yes, but the journal grants that territory on a later date, `may-appoint` still
+exits with 0, and its last line names the earliest such grant:
+
+    But this territory is granted to Lotus from 2026-04-01, under S.
+
 ## How a right is measured
 - A shipment counts toward the period that it's shipped in.
 - What's left of an order after its due date lowers the target of the period that it was due in. If
@@ -173,7 +178,8 @@ Where the proofs stop:
   early (limit 2), or on a day that a notice covers (limit 3), even a notice that's then withdrawn.
   It can also happen if they were overdue in the earlier period, though a new date was then agreed.
 - The proofs begin at `Book`. Reading the journal, putting it in date order, stopping at the date
-  that's asked for, and all that the command prints or exits with are only tested.
+  that's asked for, finding a later grant, and all that the command prints or exits with are only
+  tested.
 - Whether two countries and product lines make the same territory is only tested (see limit 4). So
   are which of them are accepted, and the reason that a refusal gives.
 

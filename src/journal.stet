@@ -3,8 +3,8 @@ import format
 import json { Json }
 import time { Date }
 import ./book { Book }
-import ./right { Event }
-import ./territory { Name }
+import ./right { Event, Grant }
+import ./territory { Name, Territory }
 
 data Entry { date: Date, right: Name, event: format.Flat<Event> }
 
@@ -15,10 +15,23 @@ data Line { number: Int, entry: Entry }
 // The line that stopped a replay, counted from 1, and what's wrong with it.
 pub data BadLine { number: Int, message: Text }
 
-// Returns the book as it stood after the entries of `day`. Entries are taken by date, and those of
-// one date in the order of their lines, so one that was forgotten can be added at the end. Later
-// entries don't affect the result, but they still have to be valid.
-pub fn replay(journal: Str, day: Date) -> Book {
+pub data LaterGrant { date: Date, right: Name, grant: Grant }
+
+// The book as it stood after a day's entries, and the grants that come after them, in date order.
+pub data Snapshot { book: Book, later_grants: List<LaterGrant> }
+
+pub fn Snapshot.next_grant(self, territory: Territory) -> LaterGrant? {
+  @later_grants.first_where(later => {
+    Territory(later.grant.country, later.grant.product_line) == territory
+  })
+}
+
+pub fn replay(journal: Str, day: Date) -> Book { snapshot(journal, day).book }
+
+// Entries are taken by date, and those of one date in the order of their lines, so one that was
+// forgotten can be added at the end. Those after `day` don't affect the book, but they still have
+// to be valid.
+pub fn snapshot(journal: Str, day: Date) -> Snapshot {
   var lines = parse(journal)
   lines.sort_by(line => line.entry.date)
   first_later = lines.partition_point(line => line.entry.date <= day)
@@ -29,7 +42,13 @@ pub fn replay(journal: Str, day: Date) -> Book {
 
   var later = copy book
   record_all(edit later, lines[first_later..])
-  book
+
+  later_grants = lines[first_later..].filter_map(line => {
+    :grant(grant) = line.entry.event.value else return none
+    LaterGrant { date: line.entry.date, right: line.entry.right, grant }
+  })
+
+  Snapshot { book, later_grants }
 }
 
 fn parse(journal: Str) -> List<Line> {

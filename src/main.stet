@@ -3,8 +3,7 @@ import cli
 import io
 import system
 import time { Date }
-import ./book { Book }
-import ./journal
+import ./journal { Snapshot }
 import ./report
 import ./territory { Country, ProductLine, Territory }
 
@@ -17,19 +16,22 @@ type Command =
 
 Command is cli.Cli
 
-fn load(file: cli.File, date: Date) -> Book { journal.replay(io.read_text(file.path()), date) }
+fn load(file: cli.File, date: Date) -> Snapshot {
+  journal.snapshot(io.read_text(file.path()), date)
+}
 
 // Returns the exit code.
 fn run(command: Command) -> u8 {
   match command {
     :report(file, date) => {
-      io.write_stdout(report.rights(load(file, date)))
+      io.write_stdout(report.rights(load(file, date).book))
       0
     }
     :may_appoint(file, date, country, product_line) => {
       loaded = load(file, date)
-      answer = loaded.appointment(Territory(country, product_line))
-      io.write_stdout(report.appointment(loaded, answer))
+      territory = Territory(country, product_line)
+      answer = loaded.book.appointment(territory)
+      io.write_stdout(report.appointment(loaded.book, answer, loaded.next_grant(territory)))
       if answer is :blocked(_) { 1 } else { 0 }
     }
   }

@@ -4,6 +4,7 @@ import unicode { Align }
 import ./book { Appointment, Book }
 import ./calendar { MakeUp }
 import ./concession { Terms }
+import ./journal { LaterGrant }
 import ./measure { Measure }
 import ./money { Money }
 import ./right { Right }
@@ -20,14 +21,22 @@ pub fn rights(book: Book) -> Text {
   sections.join("\n")
 }
 
-// Returns the answer, with the right that decides it.
-pub fn appointment(book: Book, answer: Appointment) -> Text {
+// Returns the answer, with the right that decides it. A yes ends with the territory's next grant.
+pub fn appointment(book: Book, answer: Appointment, next_grant: LaterGrant?) -> Text {
+  caution = next_grant.map(later_grant_line) else ""
   match answer {
     :blocked(id) => "No second distributor may be appointed.\n" + summary(id, book.rights[id])
-    :allowed(id) => "A second distributor may be appointed.\n" + summary(id, book.rights[id])
+    :allowed(id) =>
+      "A second distributor may be appointed.\n" + summary(id, book.rights[id]) + caution
     :never_granted => "A distributor may be appointed. No right had been granted for that country "
       + "and product line by {book.today}, so check their spelling.\n"
+      + caution
   }
+}
+
+fn later_grant_line(later: LaterGrant) -> Text {
+  distributor = later.grant.distributor
+  line("But this territory is granted to {distributor} from {later.date}, under {later.right}.")
 }
 
 fn summary(id: Str, right: Right) -> Text {
