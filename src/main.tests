@@ -779,6 +779,7 @@ test "an order with a shortage can't be rescheduled until it has been overdue" w
   with_entries(journal + [entries.reschedule("2025-12-16", "A", due: "2026-03-01")], () => {
     expect figures_on("2026-01-05", :unsupplied) == "20 0 0"
     expect figures_on("2026-01-05", :shortfall) == "0 100 100"
+    expect report_on("2026-01-05").last() == "A 2026-03-01 (missed 2025-12-15) 5.00 15.00 0.00"
   })
 }
 
@@ -947,5 +948,19 @@ test "a later grant's names can't add a line to the answer" with scenarios {
   with_entries([to_lotus("2026-05-01", `T\n1`, "TH").replace("Lotus", `Lo\ntus`)], () => {
     expect run_command("may-appoint journal 2026-03-01 TH skincare").stdout.lines().last()
       == "But this territory is granted to Lo\u{fffd}tus from 2026-05-01, under T\u{fffd}1."
+  })
+}
+
+test "an order that missed a date is listed as overdue, with the first such date" with scenarios {
+  journal = [
+    the_order(),
+    entries.reschedule("2025-12-10", "A", due: "2025-12-20"),
+    entries.reschedule("2025-12-21", "A", due: "2026-02-01"),
+    entries.reschedule("2026-01-20", "A", due: "2026-03-01"),
+  ]
+  with_entries(journal, () => {
+    expect report_on("2025-12-20").last() == "A 2025-12-20 0.00 0.00 20.00"
+    expect report_on("2025-12-21").last() == "A 2026-02-01 (missed 2025-12-20) 0.00 20.00 0.00"
+    expect report_on("2026-03-02").last() == "A 2026-03-01 (missed 2025-12-20) 0.00 20.00 0.00"
   })
 }
