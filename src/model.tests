@@ -36,6 +36,7 @@ pub data Owed {
   short: Int = 0,
   had_shortage: Bool = false,
   relieved: Int? = none,
+  relieved_on: Int? = none,
 }
 
 pub data Sent { period: Int, kept: Int, is_late: Bool }
@@ -111,6 +112,7 @@ pub fn Clerk.close_day(edit self) {
   for edit order in @orders {
     if order.due != @day or order.relieved is not none { continue }
     order.relieved = period
+    order.relieved_on = @day
     @pages[period].unsupplied += order.open + order.short
   }
 

@@ -90,12 +90,15 @@ fn periods_of(clerk: Clerk) -> List<Text> {
   lines
 }
 
+// An order is listed as overdue just if it has lowered a target, and shows the day that it did.
 fn unfilled_orders_of(clerk: Clerk) -> List<Text> {
   var lines: List<Text> = ["Unfilled order Due Reported short Overdue Awaited"]
   for id, order in clerk.orders {
     if order.open + order.short == 0 { continue }
-    (overdue, awaited) = if clerk.day <= order.due { (0, order.open) } else { (order.open, 0) }
-    lines.push("{id} {on_day(order.due)} {figures_of([order.short, overdue, awaited])}")
+    (overdue, awaited) = if order.relieved is none { (0, order.open) } else { (order.open, 0) }
+    var due = "{on_day(order.due)}"
+    if order.relieved_on is some(day) and day != order.due { due += " (missed {on_day(day)})" }
+    lines.push("{id} {due} {figures_of([order.short, overdue, awaited])}")
   }
 
   if lines.size == 1 { [] } else { lines }
