@@ -1,12 +1,7 @@
 # Notes
 
 ## Open questions
-1. **Should a new due date excuse an order that's already overdue?** Here it doesn't, since that
-   would break rule 3. Say that 20 were due on 2025-12-15, and on 12-16 are rescheduled to
-   2026-03-01. If 2025 lost that relief, a notice could end the right over goods that the exporter
-   failed to ship. So the entry is accepted, and the report lists the order by its new date, but it's
-   still measured by the date that was missed. If the new date was agreed in time, date the entry on
-   that day. The alternatives are to refuse the entry, or to make an exception to rule 3.
+There are none.
 
 ## Rules that must always hold
 1. I lose my exclusivity only after a notice, and a make-up period that closes with a shortfall.

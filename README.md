@@ -25,8 +25,9 @@ exits with 0, and its last line names the earliest such grant:
   late, or both, it lowers that period's target by as much, and shows under both Returned and
   Unsupplied. A shipment is late if its own date is after its order's due date.
 - A reschedule gives what's left of an order a new due date, which these rules then use. But **an
-  order that was already overdue is still measured by the date that it missed,** though the report
-  lists it by the new one. So date the entry on the day that the change was agreed.
+  order that was already overdue is still measured by the date that it missed,** so date the entry
+  on the day that the change was agreed. The report lists such an order as due
+  `2026-03-01 (missed 2025-12-15)`, with what isn't reported short under Overdue.
 - Once any of an order is reported short, it can't be rescheduled, earlier or later, until it has
   been overdue.
 - A surplus carries forward to the next period. A shortfall doesn't.

@@ -728,7 +728,6 @@ test "goods that are put off and then reported short go by their new date" with 
   )
 }
 
-// NOTES.md has this as an open question.
 test "an overdue order keeps its relief, however often it's put off" with scenarios {
   journal: List<Text> = [
     the_order(),
@@ -741,8 +740,9 @@ test "an overdue order keeps its relief, however often it's put off" with scenar
       expect figures_on(day, :unsupplied) == "20 0 0"
     }
 
-    expect report_on("2026-03-01").last() == "A 2026-03-01 0.00 0.00 20.00"
-    expect report_on("2026-03-02").last() == "A 2026-03-01 0.00 20.00 0.00"
+    for day in ["2026-03-01", "2026-03-02"] {
+      expect report_on(day).last() == "A 2026-03-01 (missed 2025-12-15) 0.00 20.00 0.00"
+    }
   })
 
   expect_refusal(journal + [the_notice()], "the period has no shortfall to give notice of")

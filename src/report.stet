@@ -100,10 +100,10 @@ fn unfilled_orders(right: Right) -> Text {
   var rows: List<List<Text>> = [["Unfilled order", "Due", "Reported short", "Overdue", "Awaited"]]
   for id, order in right.purchases.orders {
     if order.unshipped() == 0 { continue }
-    overdue: Money = if order.due < right.today { order.open() } else { 0 }
+    overdue: Money = if order.deadline() < right.today { order.open() } else { 0 }
     rows.push([
       id,
-      "{order.due}",
+      if order.missed is some(missed) { "{order.due} (missed {missed})" } else { "{order.due}" },
       figure(order.short),
       figure(overdue),
       figure(order.open() - overdue),

@@ -76,5 +76,5 @@ BEGIN {
 }' >> journal
 
 "$PROGRAM" report journal 2040-01-01 > out
-[ "$(grep -c '^  P[0-9]* *9999-12-31 *0.00 *0.00 *7.00$' out)" = $((201 * 240)) ]
+[ "$(grep -c '^  P[0-9]* *9999-12-31 (missed [0-9-]*-20) *0.00 *7.00 *0.00$' out)" = $((201 * 240)) ]
 [ "$(grep -c '^  no target *open *0.00 *1,680.00 ' out)" = 201 ]
