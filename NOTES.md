@@ -37,10 +37,14 @@ There are none.
   `may-appoint` names such a grant, since the library's `Book` holds nothing after its own date.
 - Amounts have at most two decimal places, in one currency for each right. A target may be 0.
 - Ids are compared exactly. Those of orders and of shipments only have to differ within one right.
-- Product lines are the same if they differ only in case, a character's form (such as full-width),
-  invisible characters, or any kind of space, hyphen, dash, underscore, apostrophe or quotation mark.
-  Otherwise they never overlap. For a territory that was never granted, `may-appoint` says yes, with
-  a warning.
+- Product lines are the same if they differ only in a character's form (such as full-width),
+  invisible characters, any kind of space, hyphen, dash or underscore, or in these two ways:
+  - Case, by Unicode's default rules, which pair `I` with `i` and keep accents. So Turkish `ı` and
+    `İ` match neither, and `cilt bakımı` isn't `CİLT BAKIMI`.
+  - The apostrophes `'`, `’`, `‘` and `ʼ`, and what Unicode lists as quotation marks. Look-alikes such
+    as `´`, `` ` ``, `′` and `ʻ` aren't ignored, so `men´s` isn't `men's`.
+- Other product lines never overlap. For a territory that was never granted, `may-appoint` says yes,
+  with a warning.
 - A product line that's garbled, with bytes that aren't UTF-8, U+FFFD or a private-use character, is
   refused.
 - The first period begins with the grant, and each later one the day after the one before. Targets

@@ -60,7 +60,7 @@ The report gives each target and last day as they stand on the date that's asked
 
 [NOTES.md](NOTES.md) has the finer points.
 
-## Four limits
+## Six limits
 1. **An order that's due after the make-up period helps only if it's shipped by the last day.**
    Reporting it short doesn't help, since the exporter isn't late yet. So enter the due date that
    the contract gives the distributor, and not a later one that suits the exporter.
@@ -74,6 +74,11 @@ The report gives each target and last day as they stand on the date that's asked
 4. **There's no fixed list of product lines, so a typo makes a new territory.** So does a missing
    accent or a look-alike letter. `may-appoint` then says yes with a warning, and a grant is
    accepted with none.
+5. **A line with no id that's entered twice can count twice.** A repeated shortage, cancellation,
+   return, waiver or deferral is taken as a second one, with no warning, if the amounts allow it.
+6. **Goods that are ordered again count twice, unless they're shipped against the old order.** The
+   overdue order still lowers its period's target, and the new one counts too. So enter no new order
+   for them, and give the shipment the old one's id as its `order`.
 
 ## The journal
 Each line is a JSON object with a `date`, the id of a `right`, a `type`, and that type's fields. See

@@ -1,4 +1,6 @@
 # Reviews
+The owner has decided cases 1 to 12 below. Cases 1, 5, 8, 9 and 10 are mended, and in case 2 the
+report now shows the missed date. The others keep their answers. README.md has today's rules.
 
 ## 2027-01-07, of b006481
 **No bug was found.**

@@ -964,3 +964,21 @@ test "an order that missed a date is listed as overdue, with the first such date
     expect report_on("2026-03-02").last() == "A 2026-03-01 (missed 2025-12-20) 0.00 20.00 0.00"
   })
 }
+
+test "a return that's entered twice counts twice" with scenarios {
+  sent_back = entries.goods_return("2025-05-01", "2025-04-01", 10, "unwanted")
+  with_entries([sent_back, sent_back], () => {
+    expect figures_on("2025-05-01", :returned) == "20 0 0"
+  })
+}
+
+test "short goods count twice if they're ordered again, and once under their old order"
+    with scenarios {
+  (delivery, shortfalls) = each(
+    (entries.purchase("2026-03-01", 20), "0 80 100"),
+    (entries.shipment("2026-03-01", "A1", "A", 20), "0 100 100"),
+  )
+  with_entries([the_order(), entries.shortage("2025-12-01", "A", 20), delivery], () => {
+    expect figures_on("2026-03-01", :shortfall) == shortfalls
+  })
+}

@@ -12,6 +12,17 @@ test "a product line is the same in full-width letters, or with typeset marks" {
   expect Territory("VN", pasted) == Territory("VN", plain)
 }
 
+test "Turkish capitals, and marks that only look like an apostrophe, make another product line" {
+  expect Territory("TR", "cilt bak\u{131}m\u{131}") != Territory("TR", "C\u{130}LT BAKIMI")
+  for mark in "\u{b4}`\u{2032}\u{2bb}".chars {
+    expect Territory("VN", "men{mark}s") != Territory("VN", "men's")
+  }
+
+  for mark in "\u{2018}\u{2019}\u{2bc}".chars {
+    expect Territory("VN", "men{mark}s") == Territory("VN", "men's")
+  }
+}
+
 // Returns the characters that have a Unicode property.
 fn chars_with(property: Str) -> List<Char> {
   ranges = unicode.property_ranges(property) else panic("Unicode defines the property")
