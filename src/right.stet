@@ -819,8 +819,6 @@ pub proof fn waiting_adds_nothing_owed(right: Right, make_up: MakeUp, day: Date)
   require right.today <= day
   claim right.owed_for(make_up, day) <= right.owed_for(make_up, right.today)
 
-  prove every at: Int { right.counted(at, right.today) <= right.counted(at, day) }
-
   counting_more_keeps_the_balance(right, right.today, right, day, make_up.period)
 }
 
