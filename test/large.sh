@@ -78,3 +78,8 @@ BEGIN {
 "$PROGRAM" report journal 2040-01-01 > out
 [ "$(grep -c '^  P[0-9]* *9999-12-31 (missed [0-9-]*-20) *0.00 *7.00 *0.00$' out)" = $((201 * 240)) ]
 [ "$(grep -c '^  no target *open *0.00 *1,680.00 ' out)" = 201 ]
+
+# A grant that comes after all of those lines is named on the first day.
+echo '{"date":"2040-01-02","right":"S","type":"grant","distributor":"Lotus","country":"TH","product_line":"L0","make_up_days":10}' >> journal
+"$PROGRAM" may-appoint journal 2000-01-01 TH L0 > out
+[ "$(tail -n 1 out)" = 'But this territory is granted to Lotus from 2040-01-02, under S.' ]
