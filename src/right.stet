@@ -795,7 +795,7 @@ pub proof fn same_counts_same_shortfall(a: Right, b: Right, period: Size, day: D
 
 // Nor does such an event change what's left to make up.
 pub proof fn same_counts_same_owed(a: Right, b: Right, make_up: MakeUp, day: Date) {
-  require a.calendar == b.calendar, a.calendar.make_ups.has(make_up)
+  require a.calendar == b.calendar
   require every at: Int { a.counted(at, day) == b.counted(at, day) }
   claim a.owed_for(make_up, day) == b.owed_for(make_up, day)
 
