@@ -6,6 +6,7 @@ import time { Date }
 import ./src/book
 import ./src/calendar
 import ./src/concession
+import ./src/event
 import ./src/journal
 import ./src/measure
 import ./src/money
@@ -17,16 +18,16 @@ import ./src/territory
 pub type Book = book.Book
 
 // What's entered.
-pub type Event = right.Event
-pub type Grant = right.Grant
+pub type Event = event.Event
+pub type Grant = event.Grant
 pub type Target = calendar.Target
-pub type NewOrder = right.NewOrder
-pub type NewShipment = right.NewShipment
-pub type OrderPart = right.OrderPart
-pub type Reschedule = right.Reschedule
-pub type Return = right.Return
+pub type NewOrder = event.NewOrder
+pub type NewShipment = event.NewShipment
+pub type OrderPart = event.OrderPart
+pub type Reschedule = event.Reschedule
+pub type Return = event.Return
 pub type ReturnReason = purchases.ReturnReason
-pub type Notice = right.Notice
+pub type Notice = event.Notice
 pub type Waiver = concession.Waiver
 pub type Deferral = concession.Deferral
 pub type Extension = concession.Extension

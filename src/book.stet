@@ -1,7 +1,8 @@
 // All of the exporter's rights. This is where the library starts.
 import time { Date }
+import ./event { Event }
 import ./refusal { Refusal }
-import ./right { Event, Grant, Right }
+import ./right { Right }
 import ./territory { Territory }
 
 // Whether another distributor may be appointed in a territory, with the id of the right that

@@ -1,6 +1,6 @@
 import ./calendar { Target }
+import ./event { Grant, Notice }
 import ./helpers { date }
-import ./right { Notice }
 import ./territory { Country, ProductLine }
 
 fn grant(country: Country, product_line: ProductLine) -> Event {

@@ -3,7 +3,7 @@ import format
 import json { Json }
 import time { Date }
 import ./book { Book }
-import ./right { Event, Grant }
+import ./event { Event, Grant }
 import ./territory { Name, Territory }
 
 data Entry { date: Date, right: Name, event: format.Flat<Event> }

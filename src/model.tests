@@ -5,12 +5,10 @@ import time { Date }
 import ./book { Book }
 import ./calendar { MakeUp, Target }
 import ./concession { Concession, Deferral, Extension, Terms, Waiver }
+import ./event { Event, Grant, NewOrder, NewShipment, Notice, OrderPart, Reschedule, Return }
 import ./helpers { date }
 import ./money { Money }
-import ./right {
-  Event, Grant, Lapse, NewOrder, NewShipment, Notice, OrderPart, Reschedule, Return, Right,
-  Standing,
-}
+import ./right { Lapse, Right, Standing }
 import ./territory { Territory }
 
 // Orders, shipments and periods are named by their positions.

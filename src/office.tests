@@ -2,8 +2,8 @@
 // rights compete for a few territories, which are granted again when they're lost.
 import random
 import ./book { Appointment, Book }
+import ./event { Event, Grant }
 import ./model { Clerk, Step, expect_agreement, on_day }
-import ./right { Event, Grant }
 import ./territory { Territory }
 
 pub table Market | country: Str | product_line: Str | other_spelling: Str {

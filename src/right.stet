@@ -1,48 +1,13 @@
 // One distributor's exclusive right, and all that has been entered about it.
-import json { Json }
 import time { Date }
-import ./calendar { Calendar, Days, MakeUp, Target }
+import ./calendar { Calendar, MakeUp }
 import ./concession { Concession, Deferral, Extension, Terms, Waiver }
+import ./event { Event, Grant, Notice }
 import ./measure { Measure }
 import ./money { Amount, Money }
-import ./purchases { Order, Purchases, ReturnReason, Shipment }
+import ./purchases { Order, Purchases, Shipment }
 import ./refusal { Refusal }
-import ./territory { Country, Name, ProductLine, Territory }
-
-pub type Event =
-  | grant(Grant)
-  | target(Target)
-  | order(NewOrder)
-  | shipment(NewShipment)
-  | shortage(OrderPart)
-  | cancellation(OrderPart)
-  | reschedule(Reschedule)
-  | goods_return(Return)
-  | notice(Notice)
-  | waiver(Waiver)
-  | deferral(Deferral)
-  | extension(Extension)
-  | withdrawal
-
-pub Event is Json {
-  tag = :member("type")
-  goods_return as "return"
-}
-
-pub data Grant {
-  distributor: Name,
-  country: Country,
-  product_line: ProductLine,
-  make_up_days: Days,
-}
-
-// `due` is the last day on which the exporter can ship the order without being late.
-pub data NewOrder { id: Text, due: Date, amount: Amount }
-pub data NewShipment { id: Text, order: Text, amount: Amount }
-pub data OrderPart { order: Text, amount: Amount }
-pub data Reschedule { order: Text, due: Date }
-pub data Return { shipment: Text, amount: Amount, reason: ReturnReason }
-pub data Notice { period_through: Date }
+import ./territory { Territory }
 
 // The make-up period that ended a right's exclusivity, and what was left to make up at its close.
 pub data Lapse { make_up: MakeUp, shortfall: Amount }
@@ -759,10 +724,6 @@ spec fn Right.has_conceded(self, terms: Terms, was: Right) -> Bool {
       now.through == before.through
         and now.amount == before.amount + terms.change_to_target(before.through)
     }
-}
-
-spec fn Event.is_concession(self) -> Bool {
-  self is :waiver(_) | :deferral(_) | :extension(_) | :withdrawal
 }
 
 // Whether an event only says how well the exporter filled an order. For a shipment, `day` has to

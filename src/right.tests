@@ -1,5 +1,7 @@
+import ./calendar { Target }
+import ./event { NewOrder, NewShipment, OrderPart, Return }
 import ./helpers { date }
-import ./money { Money }
+import ./purchases { ReturnReason }
 
 // Has a target of 100 for each of 2025 and 2026, and 60 days to make up a shortfall.
 fn new_right() -> Right {
