@@ -9,6 +9,8 @@ import ./purchases { Order, Purchases, Shipment }
 import ./refusal { Refusal }
 import ./territory { Territory }
 
+part right/definitions, right/entry_rules, right/lemmas
+
 // The make-up period that ended a right's exclusivity, and what was left to make up at its close.
 pub data Lapse { make_up: MakeUp, shortfall: Amount }
 
@@ -495,368 +497,4 @@ fn Right.measures_on(self, day: Date) -> List<Measure> {
   }
 
   measure.measure(@calendar.quotas(), @purchases.credits(@calendar, day))
-}
-
-// A claim can't call a method that edits, so the book's claims call these two.
-internal fn Right.advanced_to(take self, day: Date) -> Right {
-  var right = self
-  right.advance_to(day)
-  right
-}
-
-internal fn Right.with_entry(take self, event: Event) -> Right {
-  var right = self
-  right.record(event)
-  right
-}
-
-pub spec fn Right.has_the_entries_of(self, other: Right) -> Bool {
-  @grant == other.grant
-    and @calendar == other.calendar
-    and identical(@purchases, other.purchases)
-    and @concessions == other.concessions
-}
-
-// What's left to make up as of a day: the smaller of the missed period's shortfall and what the
-// distributor is behind overall, in the periods that were over at the notice.
-spec fn Right.owed_for(self, make_up: MakeUp, day: Date) -> Money {
-  behind = @behind(@calendar.period_on(make_up.noticed), day)
-  max(min(-@balance(make_up.period, day), behind), 0)
-}
-
-// The first periods' targets, less all that counts toward them as of a day.
-spec fn Right.behind(self, periods: Int, day: Date) -> Money {
-  range_list(0, periods).sum(period => @target_of(period) - @counted(period, day))
-}
-
-// Whether less than the missed period's target counts toward it when a make-up period closes.
-pub spec fn Right.misses_target_at_close(self, make_up: MakeUp) -> Bool {
-  make_up.last_day.plus_days(1) is some(day_after)
-    and @calendar.targets.get(make_up.period) is some(target)
-    and @counted(make_up.period, day_after) < target.amount
-}
-
-// The same, for all the periods that were over at the notice, taken together.
-pub spec fn Right.misses_total_at_close(self, make_up: MakeUp) -> Bool {
-  over = range_list(0, @calendar.period_on(make_up.noticed))
-  make_up.last_day.plus_days(1) is some(day_after)
-    and over.sum(period => @counted(period, day_after)) < over.sum(period => @target_of(period))
-}
-
-// Whether an amount covers the missed period's shortfall. If it needs a surplus to help, it has to
-// cover every period that was over at the notice, with just the surplus that none of them has used.
-spec fn Right.is_enough_to_make_up(self, amount: Money, make_up: MakeUp, day: Date) -> Bool {
-  over = @calendar.period_on(make_up.noticed)
-  shortfalls = range_list(0, over).sum(period => max(-@balance(period, day), 0))
-  unused = max(@balance(over - 1, day), 0)
-  amount >= -@balance(make_up.period, day) or amount + unused >= shortfalls
-}
-
-// Whether a day is the latest of those that the grant and the extensions give a notice of today.
-spec fn Right.is_last_day_promised(self, day: Date) -> Bool {
-  @today.plus_days(@grant.make_up_days) is some(granted)
-    and (day == granted or (granted < day and @was_extended_to(day)))
-    and every agreed in @concessions {
-      if agreed.terms is :extension(extension) { extension.last_day <= day }
-    }
-}
-
-spec fn Right.was_extended_to(self, day: Date) -> Bool {
-  any agreed in @concessions {
-    agreed.terms is :extension(extension) and extension.last_day == day
-  }
-}
-
-spec fn Right.shipped_toward(self, period: Int) -> Money {
-  @purchases.shipped_toward(@calendar, period)
-}
-
-spec fn Right.unsupplied_in(self, period: Int, day: Date) -> Money {
-  @purchases.unsupplied_in(@calendar, period, day)
-}
-
-spec fn Right.counted(self, period: Int, day: Date) -> Money {
-  @purchases.counted(@calendar, period, day)
-}
-
-// How far a period is over its target as of a day. It's negative for a period that's short.
-spec fn Right.balance(self, period: Int, day: Date) -> Money {
-  carried_in: Money = if period > 0 { max(@balance(period - 1, day), 0) } else { 0 }
-  carried_in + @counted(period, day) - @target_of(period)
-}
-
-spec fn Right.target_of(self, period: Int) -> Money { @calendar.targets.get(period)?.amount else 0 }
-
-spec fn Right.targets_and_waivers(self) -> Money {
-  @calendar.targets.sum(target => target.amount)
-    + @concessions.sum(agreed => if agreed.terms is :waiver(waiver) { waiver.amount } else { 0 })
-}
-
-// Whether no surplus is larger today than in `was`, and no period that's over stands any worse.
-spec fn Right.has_only_eased(self, was: Right) -> Bool {
-  every period: Int {
-    @balance(period, @today) <= max(was.balance(period, @today), 0)
-      and if period < was.calendar.period_on(@today) {
-        was.balance(period, @today) <= @balance(period, @today)
-      }
-  }
-}
-
-// Whether every period that was over in `was` stands at least as well as it did there.
-spec fn Right.has_spared_the_past_of(self, was: Right) -> Bool {
-  every period: Int, day: Date {
-    if period < was.calendar.period_on(was.today) {
-      was.balance(period, day) <= @balance(period, day)
-    }
-  }
-}
-
-// Whether an event can be true today.
-pub spec fn Right.accepts(self, event: Event) -> Bool {
-  orders = @purchases.orders
-  match event {
-    :grant(_) => false
-    :target(target) => @today <= target.through
-      and every earlier in @calendar.targets { earlier.through < target.through }
-    :order(order) =>
-      not orders.has(order.id) and @today <= order.due and @purchases.has_room_for(order.amount)
-    :shipment(shipment) => not @purchases.shipments.has(shipment.id)
-      and orders.get(shipment.order) is some(order)
-      and order.shipped + order.canceled + shipment.amount <= order.amount
-    :shortage(part) => orders.get(part.order) is some(order)
-      and order.shipped + order.canceled + order.short + part.amount <= order.amount
-    :cancellation(part) => orders.get(part.order) is some(order)
-      and @today <= order.deadline()
-      and order.shipped + order.canceled + order.short + part.amount <= order.amount
-    :reschedule(change) => orders.get(change.order) is some(order)
-      and order.shipped + order.canceled < order.amount
-      and (order.short == 0 or order.due < @today or order.missed is not none)
-      and change.due != order.due
-      and @today <= change.due
-    :goods_return(goods) => @purchases.shipments.get(goods.shipment) is some(shipment)
-      and shipment.returned + goods.amount <= shipment.amount
-    :notice(notice) => @accepts_notice(notice)
-    :waiver(waiver) => @lapse is none and @owes(waiver.period_through, waiver.amount)
-    :deferral(deferral) => @lapse is none and @accepts_deferral(deferral)
-    :extension(extension) => @lapse is none and any make_up in @calendar.make_ups {
-      not make_up.is_withdrawn and @today <= make_up.last_day < extension.last_day
-    }
-    :withdrawal => @lapse is none and any make_up in @calendar.make_ups {
-      not make_up.is_withdrawn and @today <= make_up.last_day
-    }
-  }
-}
-
-spec fn Right.accepts_deferral(self, deferral: Deferral) -> Bool {
-  @owes(deferral.period_through, deferral.amount)
-    and deferral.period_through < deferral.to_through
-    and @today <= deferral.to_through
-    and any target in @calendar.targets {
-      target.through == deferral.to_through and target.amount + deferral.amount <= money.largest
-    }
-}
-
-spec fn Right.owes(self, through: Date, amount: Money) -> Bool {
-  any period, target in @calendar.targets {
-    target.through == through and @balance(period, @today) + amount <= 0
-  }
-}
-
-spec fn Right.accepts_notice(self, notice: Notice) -> Bool {
-  is_short = any period, target in @calendar.targets {
-    target.through == notice.period_through and @balance(period, @today) < 0
-  }
-
-  is_short
-    and notice.period_through < @today
-    and @lapse is none
-    and @today.plus_days(@grant.make_up_days) is not none
-    and every make_up in @calendar.make_ups { make_up.last_day < @today }
-}
-
-// Whether an event that's new since `was` stands in this right's records.
-spec fn Right.has_kept(self, event: Event, was: Right) -> Bool {
-  orders = @purchases.orders
-  match event {
-    :grant(_) => false
-    :target(target) => @calendar.targets == was.calendar.targets + [target]
-    :notice(_) => @calendar.targets == was.calendar.targets
-      and @calendar.make_ups.last() is some(make_up)
-      and @calendar.make_ups == was.calendar.make_ups + [make_up]
-    :order(order) => orders.get(order.id) == Order { due: order.due, amount: order.amount }
-    :shipment(shipment) => orders.get(shipment.order) is some(order)
-      and @purchases.shipments.get(shipment.id) == Shipment {
-        counts_on: min(@today, order.deadline()),
-        is_late: @today > order.deadline(),
-        amount: shipment.amount,
-      }
-    :shortage(part) => orders.get(part.order) is some(now)
-      and was.purchases.orders.get(part.order) is some(before)
-      and now.short == before.short + part.amount
-    :cancellation(part) => orders.get(part.order) is some(now)
-      and was.purchases.orders.get(part.order) is some(before)
-      and now.canceled == before.canceled + part.amount
-    :reschedule(change) => orders.get(change.order) is some(now)
-      and was.purchases.orders.get(change.order) is some(before)
-      and now == Order { ..before, due: change.due, missed: now.missed }
-      and now.deadline() == if before.deadline() < @today { before.deadline() } else { change.due }
-    :goods_return(goods) => @purchases.shipments.get(goods.shipment) is some(now)
-      and was.purchases.shipments.get(goods.shipment) is some(before)
-      and now.returned == before.returned + goods.amount
-    :waiver(waiver) =>
-      @has_conceded(:waiver(waiver), was) and @calendar.make_ups == was.calendar.make_ups
-    :deferral(deferral) =>
-      @has_conceded(:deferral(deferral), was) and @calendar.make_ups == was.calendar.make_ups
-    :extension(extension) => @has_conceded(:extension(extension), was)
-      and @calendar.has_moved_last_day(extension.last_day, is_withdrawn: false, was: was.calendar)
-    :withdrawal => was.calendar.make_ups.last() is some(make_up)
-      and @has_conceded(:withdrawal(make_up.noticed), was)
-      and @calendar.has_moved_last_day(@today, is_withdrawn: true, was: was.calendar)
-  }
-}
-
-// Whether a concession has been listed since `was`, and the targets have changed by just its terms.
-spec fn Right.has_conceded(self, terms: Terms, was: Right) -> Bool {
-  @concessions == was.concessions + [Concession { date: @today, terms }]
-    and @calendar.targets.size == was.calendar.targets.size
-    and every period, before in was.calendar.targets {
-      now = @calendar.targets[period]
-      now.through == before.through
-        and now.amount == before.amount + terms.change_to_target(before.through)
-    }
-}
-
-// Whether an event only says how well the exporter filled an order. For a shipment, `day` has to
-// be after the due date, since until then the order wouldn't have counted without it.
-spec fn Right.is_up_to_exporter(self, event: Event, day: Date) -> Bool {
-  match event {
-    :shortage(_) => true
-    :goods_return(goods) => goods.reason is :defective
-      or (@purchases.shipments.get(goods.shipment) is some(shipment) and shipment.is_late)
-    :shipment(shipment) => @purchases.orders.get(shipment.order) is some(order)
-      and order.deadline() <= @today
-      and order.deadline() < day
-    :reschedule(change) => @purchases.orders.get(change.order) is some(order)
-      and (order.due < @today or order.missed is not none or order.short > 0)
-    :grant(_) | :target(_) | :order(_) | :cancellation(_) | :notice(_) => false
-    :waiver(_) | :deferral(_) | :extension(_) | :withdrawal => false
-  }
-}
-
-// A shortfall depends on nothing but the targets and what is counted. So an event that leaves
-// those alone, as each of the exporter's failures does, changes no shortfall.
-pub proof fn same_counts_same_shortfall(a: Right, b: Right, period: Size, day: Date) {
-  require a.calendar.targets == b.calendar.targets, period <= a.calendar.targets.size
-  require every at: Int { a.counted(at, day) == b.counted(at, day) }
-  claim a.measures_on(day)[period].shortfall() == b.measures_on(day)[period].shortfall()
-
-  // The surplus that's carried in is the only other part of a shortfall.
-  measure.same_totals_carry_the_same(a.measures_on(day), b.measures_on(day), period)
-}
-
-// Nor does such an event change what's left to make up.
-pub proof fn same_counts_same_owed(a: Right, b: Right, make_up: MakeUp, day: Date) {
-  require a.calendar == b.calendar
-  require every at: Int { a.counted(at, day) == b.counted(at, day) }
-  claim a.owed_for(make_up, day) == b.owed_for(make_up, day)
-
-  counting_more_keeps_the_balance(a, day, b, day, make_up.period)
-  counting_more_keeps_the_balance(b, day, a, day, make_up.period)
-}
-
-// Time alone never adds to a shortfall.
-pub proof fn waiting_adds_no_shortfall(right: Right, period: Size, day: Date) {
-  require period <= right.calendar.targets.size, right.today <= day
-  claim right.measures_on(day)[period].shortfall() <= right.measures()[period].shortfall()
-
-  prove every at: Int { right.counted(at, right.today) <= right.counted(at, day) }
-
-  measure.larger_totals_carry_more(right.measures_on(right.today), right.measures_on(day), period)
-}
-
-// Nor does it add to what's left to make up, so a distributor who is told that nothing is left
-// keeps its right unless more is entered.
-pub proof fn waiting_adds_nothing_owed(right: Right, make_up: MakeUp, day: Date) {
-  require right.today <= day
-  claim right.owed_for(make_up, day) <= right.owed_for(make_up, right.today)
-
-  counting_more_keeps_the_balance(right, right.today, right, day, make_up.period)
-}
-
-proof fn counting_more_keeps_the_balance(
-  a: Right,
-  a_day: Date,
-  b: Right,
-  b_day: Date,
-  period: Int,
-) {
-  require a.calendar.targets == b.calendar.targets
-  require every at: Int { a.counted(at, a_day) <= b.counted(at, b_day) }
-  claim a.balance(period, a_day) <= b.balance(period, b_day)
-
-  if period > 0 {
-    counting_more_keeps_the_balance(a, a_day, b, b_day, period - 1)
-  }
-}
-
-// The first periods are behind by their shortfalls, less the surplus that the last of them leaves.
-proof fn behind_is_shortfalls_less_surplus(right: Right, periods: Int, day: Date) {
-  require periods > 0
-  claim right.behind(periods, day)
-    == range_list(0, periods).sum(period => max(-right.balance(period, day), 0))
-      - max(right.balance(periods - 1, day), 0)
-
-  if periods > 1 { behind_is_shortfalls_less_surplus(right, periods - 1, day) }
-}
-
-// A period stands no worse in another calendar, if neither it nor an earlier one loses a day there.
-proof fn keeping_days_keeps_the_balance(was: Right, now: Right, period: Int, day: Date) {
-  require identical(was.purchases, now.purchases), was.calendar.targets == now.calendar.targets
-  require every each: Date {
-    was.calendar.period_for(each) > period
-      or now.calendar.period_for(each) == was.calendar.period_for(each)
-  }
-
-  claim was.balance(period, day) <= now.balance(period, day)
-
-  prove was.counted(period, day) <= now.counted(period, day)
-
-  if period > 0 { keeping_days_keeps_the_balance(was, now, period - 1, day) }
-}
-
-proof fn a_concession_only_eases(was: Right, now: Right, event: Event) {
-  require event.is_concession(),
-    was.accepts(event),
-    now.has_kept(event, was),
-    now.today == was.today
-  require every at: Int { now.counted(at, was.today) == was.counted(at, was.today) }
-  claim now.has_only_eased(was)
-
-  prove every period: Int {
-    now.balance(period, was.today) <= max(was.balance(period, was.today), 0)
-      and if period < was.calendar.period_on(was.today) {
-        was.balance(period, was.today) <= now.balance(period, was.today)
-      }
-  } by {
-    cutting_shortfalls_only_eases(was, now, period, was.today)
-  }
-}
-
-// No target falls by more than its shortfall, and none rises in a period that's over.
-proof fn cutting_shortfalls_only_eases(was: Right, now: Right, period: Int, day: Date) {
-  require every at: Int { now.counted(at, day) == was.counted(at, day) }
-  require every at: Int {
-    was.target_of(at) - now.target_of(at) <= max(-was.balance(at, day), 0)
-  }
-
-  require every at: Int {
-    if at < was.calendar.period_on(day) { now.target_of(at) <= was.target_of(at) }
-  }
-
-  claim now.balance(period, day) <= max(was.balance(period, day), 0)
-  claim if period < was.calendar.period_on(day) {
-    was.balance(period, day) <= now.balance(period, day)
-  }
-
-  if period > 0 { cutting_shortfalls_only_eases(was, now, period - 1, day) }
 }
