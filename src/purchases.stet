@@ -108,36 +108,7 @@ internal fn Purchases.order(edit self, today: Date, id: Str, due: Date, amount: 
 
 internal fn Purchases.ship(edit self, today: Date, id: Str, order_id: Str, amount: Amount) {
   claim if fails { identical(self, old self) }
-  claim if succeeds {
-    deadline = (old @orders)[order_id].deadline()
-    every calendar: Calendar, period: Int, day: Date {
-      if deadline <= today and deadline < day {
-        @counted(calendar, period, day) == (old self).counted(calendar, period, day)
-      }
-    }
-  }
-
-  claim if succeeds {
-    order = (old @orders)[order_id]
-    every calendar: Calendar, period: Int, day: Date {
-      (old self).unsupplied_in(calendar, period, day) - @unsupplied_in(calendar, period, day)
-        == order.relief_for(amount, calendar, period, day)
-    }
-  }
-
-  claim if succeeds {
-    order = (old @orders)[order_id]
-    every calendar: Calendar, period: Int, day: Date {
-      gained: Money = if period == calendar.period_for(min(today, order.deadline())) {
-        amount
-      } else {
-        0
-      }
-
-      @counted(calendar, period, day) - (old self).counted(calendar, period, day)
-        == gained - order.relief_for(amount, calendar, period, day)
-    }
-  }
+  claim if succeeds { @has_counted_shipment(today, order_id, amount, old self) }
 
   if @shipments.has(id) { fail Refusal.id_taken(id) }
   edit order = @orders.get(order_id) else fail Refusal.unknown_order(order_id)
@@ -162,16 +133,7 @@ internal fn Purchases.report_shortage(edit self, order_id: Str, amount: Amount) 
 // distributor who gave up waiting would be blamed for the exporter's failure.
 internal fn Purchases.cancel(edit self, today: Date, order_id: Str, amount: Amount) {
   claim if fails { identical(self, old self) }
-
-  claim if succeeds {
-    was = (old @orders)[order_id]
-    every calendar: Calendar, period: Int, day: Date {
-      lost = was.relief_for(amount, calendar, period, day)
-      @unsupplied_in(calendar, period, day)
-          == (old self).unsupplied_in(calendar, period, day) - lost
-        and @counted(calendar, period, day) == (old self).counted(calendar, period, day) - lost
-    }
-  }
+  claim if succeeds { @has_dropped_relief_of(order_id, amount, old self) }
 
   edit order = @orders.get(order_id) else fail Refusal.unknown_order(order_id)
   if order.deadline() < today { fail Refusal.order_is_overdue(order.deadline()) }
@@ -199,17 +161,7 @@ internal fn Purchases.reschedule(edit self, today: Date, order_id: Str, due: Dat
 
 internal fn Purchases.take_back(edit self, shipment_id: Str, amount: Amount, reason: ReturnReason) {
   claim if fails { identical(self, old self) }
-  claim if succeeds {
-    was = (old @shipments)[shipment_id]
-    every calendar: Calendar, period: Int, day: Date {
-      lost: Money = if period == calendar.period_for(was.counts_on) { amount } else { 0 }
-      relief: Money = if reason is :defective or was.is_late { lost } else { 0 }
-      @unsupplied_in(calendar, period, day)
-          == (old self).unsupplied_in(calendar, period, day) + relief
-        and @counted(calendar, period, day)
-          == (old self).counted(calendar, period, day) - lost + relief
-    }
-  }
+  claim if succeeds { @has_counted_return(shipment_id, amount, reason, old self) }
 
   edit shipment = @shipments.get(shipment_id) else fail Refusal.unknown_shipment(shipment_id)
   kept = shipment.amount - shipment.returned
@@ -287,6 +239,61 @@ pub spec fn Purchases.unsupplied_in(self, calendar: Calendar, period: Int, day: 
 pub spec fn Purchases.counted(self, calendar: Calendar, period: Int, day: Date) -> Money {
   @shipments.values().sum(shipment => shipment.counted(calendar, period))
     + @orders.values().sum(order => order.counted(calendar, period, day))
+}
+
+// Whether a part of an order, shipped today, now counts toward one period: today's, or its
+// deadline's if it's late. However early it is, it no longer lowers a target as it did in `was`. So
+// from the deadline on, shipping it changes nothing that's counted once the deadline has passed.
+internal spec fn Purchases.has_counted_shipment(
+  self,
+  today: Date,
+  order_id: Str,
+  amount: Money,
+  was: Purchases,
+) -> Bool {
+  was.orders.get(order_id) is some(order) and every calendar: Calendar, period: Int, day: Date {
+    counts_toward = calendar.period_for(min(today, order.deadline()))
+    gained: Money = if period == counts_toward { amount } else { 0 }
+    relief = order.relief_for(amount, calendar, period, day)
+    @unsupplied_in(calendar, period, day) == was.unsupplied_in(calendar, period, day) - relief
+      and @counted(calendar, period, day) == was.counted(calendar, period, day) + gained - relief
+      and if order.deadline() <= today and order.deadline() < day {
+        @counted(calendar, period, day) == was.counted(calendar, period, day)
+      }
+  }
+}
+
+// Whether a part of an order has lost the relief that it would have earned in `was`, and no total
+// has changed otherwise.
+internal spec fn Purchases.has_dropped_relief_of(
+  self,
+  order_id: Str,
+  amount: Money,
+  was: Purchases,
+) -> Bool {
+  was.orders.get(order_id) is some(order) and every calendar: Calendar, period: Int, day: Date {
+    lost = order.relief_for(amount, calendar, period, day)
+    @unsupplied_in(calendar, period, day) == was.unsupplied_in(calendar, period, day) - lost
+      and @counted(calendar, period, day) == was.counted(calendar, period, day) - lost
+  }
+}
+
+// Whether a return since `was` has come off its shipment's period, and no other. Goods that were
+// defective or late lower that period's target by as much.
+internal spec fn Purchases.has_counted_return(
+  self,
+  shipment_id: Str,
+  amount: Money,
+  reason: ReturnReason,
+  was: Purchases,
+) -> Bool {
+  was.shipments.get(shipment_id) is some(shipment)
+    and every calendar: Calendar, period: Int, day: Date {
+      lost: Money = if period == calendar.period_for(shipment.counts_on) { amount } else { 0 }
+      relief: Money = if reason is :defective or shipment.is_late { lost } else { 0 }
+      @unsupplied_in(calendar, period, day) == was.unsupplied_in(calendar, period, day) + relief
+        and @counted(calendar, period, day) == was.counted(calendar, period, day) - lost + relief
+    }
 }
 
 // Whether what's left of an order now earns its relief by its present deadline, in place of the one

@@ -228,14 +228,7 @@ pub fn Right.record(edit self, event: Event) fails Refusal {
 
   // However early it is, the same goods don't also lower the target of the period they were due in.
   claim if succeeds and event is :shipment(shipment) {
-    order = (old @purchases).orders[shipment.order]
-    counts_toward = @calendar.period_for(min(@today, order.deadline()))
-    every period: Int, day: Date {
-      gained: Money = if period == counts_toward { shipment.amount } else { 0 }
-      relief = order.relief_for(shipment.amount, @calendar, period, day)
-      @unsupplied_in(period, day) == (old self).unsupplied_in(period, day) - relief
-        and @counted(period, day) == (old self).counted(period, day) + gained - relief
-    }
+    @purchases.has_counted_shipment(@today, shipment.order, shipment.amount, old @purchases)
   }
 
   // An order that's due in a make-up period counts for as much at the close if it's shipped on a
@@ -290,12 +283,7 @@ pub fn Right.record(edit self, event: Event) fails Refusal {
 
   // A cancellation costs just the relief that its goods would have earned where they were due.
   claim if succeeds and event is :cancellation(part) {
-    order = (old @purchases).orders[part.order]
-    every period: Int, day: Date {
-      relief = order.relief_for(part.amount, @calendar, period, day)
-      @unsupplied_in(period, day) == (old self).unsupplied_in(period, day) - relief
-        and @counted(period, day) == (old self).counted(period, day) - relief
-    }
+    @purchases.has_dropped_relief_of(part.order, part.amount, old @purchases)
   }
 
   // A new due date changes no shipment, and no figure through today.
@@ -316,14 +304,7 @@ pub fn Right.record(edit self, event: Event) fails Refusal {
   // A return changes only its shipment's period. It costs the distributor its amount, but goods
   // that were defective or late lower the target by as much.
   claim if succeeds and event is :goods_return(goods) {
-    shipment = (old @purchases).shipments[goods.shipment]
-    counted_toward = @calendar.period_for(shipment.counts_on)
-    every period: Int, day: Date {
-      amount: Money = if period == counted_toward { goods.amount } else { 0 }
-      relief: Money = if goods.reason is :defective or shipment.is_late { amount } else { 0 }
-      @unsupplied_in(period, day) == (old self).unsupplied_in(period, day) + relief
-        and @counted(period, day) == (old self).counted(period, day) - amount + relief
-    }
+    @purchases.has_counted_return(goods.shipment, goods.amount, goods.reason, old @purchases)
   }
 
   // The targets add up to those that were set, less what was waived.
