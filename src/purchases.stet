@@ -255,7 +255,8 @@ internal spec fn Purchases.has_counted_shipment(
     counts_toward = calendar.period_for(min(today, order.deadline()))
     gained: Money = if period == counts_toward { amount } else { 0 }
     relief = order.relief_for(amount, calendar, period, day)
-    @unsupplied_in(calendar, period, day) == was.unsupplied_in(calendar, period, day) - relief
+    @shipped_toward(calendar, period) == was.shipped_toward(calendar, period) + gained
+      and @unsupplied_in(calendar, period, day) == was.unsupplied_in(calendar, period, day) - relief
       and @counted(calendar, period, day) == was.counted(calendar, period, day) + gained - relief
       and if order.deadline() <= today and order.deadline() < day {
         @counted(calendar, period, day) == was.counted(calendar, period, day)

@@ -1,8 +1,8 @@
 // One distributor's exclusive right, and all that has been entered about it.
 import time { Date }
-import ./calendar { Calendar, MakeUp }
+import ./calendar { Calendar, MakeUp, Target }
 import ./concession { Concession, Deferral, Extension, Terms, Waiver }
-import ./event { Event, Grant, Notice }
+import ./event { Event, Grant, NewOrder, NewShipment, Notice, OrderPart, Reschedule, Return }
 import ./measure { Measure }
 import ./money { Amount, Money }
 import ./purchases { Order, Purchases, Shipment }
@@ -157,6 +157,18 @@ pub fn Right.record(edit self, event: Event) fails Refusal {
   claim succeeds == (old self).accepts(event)
   claim if fails { identical(self, old self) }
 
+  // Each kind of entry has a section in right/entry_rules.stet, with all that it promises.
+  claim if succeeds and event is :target(target) { @has_recorded_target(target, old self) }
+  claim if succeeds and event is :order(order) { @has_recorded_order(order, old self) }
+  claim if succeeds and event is :shipment(sent) { @has_recorded_shipment(sent, old self) }
+  claim if succeeds and event is :shortage(part) { @has_recorded_shortage(part, old self) }
+  claim if succeeds and event is :cancellation(part) { @has_recorded_cancellation(part, old self) }
+  claim if succeeds and event is :reschedule(change) { @has_recorded_reschedule(change, old self) }
+  claim if succeeds and event is :goods_return(goods) { @has_recorded_return(goods, old self) }
+  claim if succeeds and event is :notice(notice) { @has_recorded_notice(notice, old self) }
+  claim if succeeds and event.is_concession() { @has_recorded_concession(event, old self) }
+  claim if event.is_concession() { @has_only_eased(old self) }
+
   // Only time can end exclusivity.
   claim @lapse == old @lapse
 
@@ -169,9 +181,6 @@ pub fn Right.record(edit self, event: Event) fails Refusal {
     identical(self, Right { ..old self, purchases: @purchases })
   }
 
-  // An accepted entry is kept as it was made.
-  claim if succeeds { @has_kept(event, old self) }
-
   // Only a reschedule changes a due date, and only that of its own order.
   claim every id, was in (old @purchases).orders {
     now = @purchases.orders[id]
@@ -180,90 +189,14 @@ pub fn Right.record(edit self, event: Event) fails Refusal {
   }
 
   // Only a notice moves what has been counted.
-  claim if event is not :notice(_) {
-    every day: Date {
-      if day <= @today { @calendar.period_for(day) == (old @calendar).period_for(day) }
-    }
-  }
-
+  claim if event is not :notice(_) { @calendar.has_kept_days_through(@today, old @calendar) }
   claim if event is not :shipment(_) | :notice(_) {
     every period: Int { @shipped_toward(period) == (old self).shipped_toward(period) }
   }
 
-  claim if event is :target(_) or event.is_concession() {
-    every period: Int {
-      @counted(period, @today) == (old self).counted(period, @today)
-    }
-  }
-
-  // A notice moves just the days that it covers.
-  claim if succeeds and event is :notice(_) {
-    @calendar.make_ups.last() is some(make_up)
-      and @calendar.has_moved_days_for(make_up, old @calendar)
-  }
-
-  // It never adds to the shortfall of a period that's over, then or as of any other day.
-  claim if event is :notice(_) { @has_spared_the_past_of(old self) }
-
-  // Only a notice starts a make-up period, of the promised length, for a period that's short.
-  claim if @calendar.make_ups != old @calendar.make_ups
-      and event is not :extension(_) | :withdrawal {
-    event is :notice(notice)
-      and @calendar.make_ups.last() is some(make_up)
-      and make_up.noticed == @today
-      and (old self).is_last_day_promised(make_up.last_day)
-      and not make_up.is_withdrawn
-      and @calendar.targets[make_up.period].through == notice.period_through
-      and (old self).measures()[make_up.period].shortfall() > 0
-  }
-
-  // A shipment adds to one period: today's, or its deadline's if it's late.
-  claim if succeeds and event is :shipment(shipment) {
-    counts_toward = @calendar.period_for(min(@today, @purchases.orders[shipment.order].deadline()))
-    every period: Int {
-      @shipped_toward(period) - (old self).shipped_toward(period)
-        == if period == counts_toward { shipment.amount } else { 0 }
-    }
-  }
-
-  // However early it is, the same goods don't also lower the target of the period they were due in.
-  claim if succeeds and event is :shipment(shipment) {
-    @purchases.has_counted_shipment(@today, shipment.order, shipment.amount, old @purchases)
-  }
-
-  // An order that's due in a make-up period counts for as much at the close if it's shipped on a
-  // day that the notice covers as if it never is. That holds in any calendar, so the notice may
-  // come later.
-  claim if succeeds and event is :shipment(shipment) {
-    due = (old @purchases).orders[shipment.order].deadline()
-    every later: Calendar, period: Int, day: Date {
-      every make_up in later.make_ups {
-        if make_up.noticed < due <= make_up.last_day < day and later.covers(make_up, @today) {
-          @purchases.counted(later, period, day) == (old @purchases).counted(later, period, day)
-        }
-      }
-    }
-  }
-
-  // An order counts in full once it has been due, though nothing is shipped.
-  claim if succeeds and event is :order(order) {
-    every period: Int, day: Date {
-      @counted(period, day) - (old self).counted(period, day)
-        == if order.due < day and period == @calendar.period_for(order.due) {
-          order.amount
-        } else {
-          0
-        }
-    }
-  }
-
-  // It counts by lowering the target.
-  claim if succeeds and event is :order(order) {
-    placed = @purchases.orders[order.id]
-    every period: Int, day: Date {
-      @unsupplied_in(period, day) - (old self).unsupplied_in(period, day)
-        == placed.relief_for(order.amount, @calendar, period, day)
-    }
+  // Only three kinds of entry start or change a make-up period.
+  claim if @calendar.make_ups != old @calendar.make_ups {
+    event is :notice(_) | :extension(_) | :withdrawal
   }
 
   // Whether the exporter ships on the due date, late, never or with defects makes no difference.
@@ -274,45 +207,9 @@ pub fn Right.record(edit self, event: Event) fails Refusal {
     }
   }
 
-  // The distributor can't be made to cancel what is short or overdue.
-  claim if succeeds and event is :cancellation(part) {
-    order = (old @purchases).orders[part.order]
-    @today <= order.deadline()
-      and part.amount <= order.amount - order.shipped - order.canceled - order.short
-  }
-
-  // A cancellation costs just the relief that its goods would have earned where they were due.
-  claim if succeeds and event is :cancellation(part) {
-    @purchases.has_dropped_relief_of(part.order, part.amount, old @purchases)
-  }
-
-  // A new due date changes no shipment, and no figure through today.
-  claim if event is :reschedule(_) {
-    identical(@purchases.shipments, (old @purchases).shipments) and every period: Int, day: Date {
-      if day <= @today {
-        @unsupplied_in(period, day) == (old self).unsupplied_in(period, day)
-          and @counted(period, day) == (old self).counted(period, day)
-      }
-    }
-  }
-
-  // It moves just the relief that what's left of the order would earn.
-  claim if succeeds and event is :reschedule(change) {
-    @purchases.has_moved_relief_of(change.order, old @purchases)
-  }
-
-  // A return changes only its shipment's period. It costs the distributor its amount, but goods
-  // that were defective or late lower the target by as much.
-  claim if succeeds and event is :goods_return(goods) {
-    @purchases.has_counted_return(goods.shipment, goods.amount, goods.reason, old @purchases)
-  }
-
   // The targets add up to those that were set, less what was waived.
   claim @targets_and_waivers() - (old self).targets_and_waivers()
     == if succeeds and event is :target(target) { target.amount } else { 0 }
-
-  // A concession adds to no surplus, and to the shortfall of no period that's over.
-  claim if event.is_concession() { @has_only_eased(old self) }
 
   match event {
     :grant(_) => fail Refusal.already_granted
@@ -339,12 +236,7 @@ pub fn Right.record(edit self, event: Event) fails Refusal {
 
 fn Right.give_notice(edit self, notice: Notice) {
   claim succeeds == (old self).accepts_notice(notice)
-  claim if succeeds {
-    @calendar.make_ups.last() is some(make_up)
-      and @calendar.has_moved_days_for(make_up, old @calendar)
-  }
-
-  claim @has_spared_the_past_of(old self)
+  claim if fails { identical(self, old self) } else { @has_recorded_notice(notice, old self) }
 
   if not @is_exclusive() { fail Refusal.not_exclusive }
   period = @calendar.period_ending(notice.period_through)
@@ -359,8 +251,8 @@ fn Right.give_notice(edit self, notice: Notice) {
 }
 
 fn Right.waive(edit self, waiver: Waiver) {
-  claim succeeds == (old self).accepts(:waiver(waiver))
-  claim if fails { identical(self, old self) } else { @has_kept(:waiver(waiver), old self) }
+  claim succeeds == (old self).accepts_waiver(waiver)
+  claim if fails { identical(self, old self) } else { @has_conceded(:waiver(waiver), old self) }
   claim @targets_and_waivers() == (old self).targets_and_waivers()
   claim @calendar.has_kept_days_through(@today, old @calendar)
 
@@ -372,8 +264,8 @@ fn Right.waive(edit self, waiver: Waiver) {
 }
 
 fn Right.defer(edit self, deferral: Deferral) {
-  claim succeeds == (old self).accepts(:deferral(deferral))
-  claim if fails { identical(self, old self) } else { @has_kept(:deferral(deferral), old self) }
+  claim succeeds == (old self).accepts_deferral(deferral)
+  claim if fails { identical(self, old self) } else { @has_conceded(:deferral(deferral), old self) }
   claim @targets_and_waivers() == (old self).targets_and_waivers()
   claim @calendar.has_kept_days_through(@today, old @calendar)
 
@@ -395,8 +287,13 @@ fn Right.period_owing(self, through: Date, amount: Amount) -> Size {
 }
 
 fn Right.extend(edit self, extension: Extension) {
-  claim succeeds == (old self).accepts(:extension(extension))
-  claim if fails { identical(self, old self) } else { @has_kept(:extension(extension), old self) }
+  claim succeeds == (old self).accepts_extension(extension)
+  claim if fails {
+    identical(self, old self)
+  } else {
+    @has_conceded(:extension(extension), old self)
+  }
+
   claim @calendar.has_kept_days_through(@today, old @calendar)
 
   if not @is_exclusive() { fail Refusal.not_exclusive }
@@ -406,8 +303,8 @@ fn Right.extend(edit self, extension: Extension) {
 }
 
 fn Right.withdraw_notice(edit self) {
-  claim succeeds == (old self).accepts(:withdrawal)
-  claim if fails { identical(self, old self) } else { @has_kept(:withdrawal, old self) }
+  claim succeeds == (old self).accepts_withdrawal()
+  claim if fails { identical(self, old self) } else { @has_recorded_withdrawal(old self) }
   claim @calendar.has_kept_days_through(@today, old @calendar)
 
   if not @is_exclusive() { fail Refusal.not_exclusive }

@@ -1,5 +1,3 @@
-import ./calendar { Target }
-import ./event { NewOrder, NewShipment, OrderPart, Return }
 import ./helpers { date }
 import ./purchases { ReturnReason }
 

@@ -74,6 +74,10 @@ spec fn Right.counted(self, period: Int, day: Date) -> Money {
   @purchases.counted(@calendar, period, day)
 }
 
+spec fn Right.counts_the_same_as(self, other: Right, day: Date) -> Bool {
+  every period: Int { @counted(period, day) == other.counted(period, day) }
+}
+
 // How far a period is over its target as of a day. It's negative for a period that's short.
 spec fn Right.balance(self, period: Int, day: Date) -> Money {
   carried_in: Money = if period > 0 { max(@balance(period - 1, day), 0) } else { 0 }
@@ -81,3 +85,25 @@ spec fn Right.balance(self, period: Int, day: Date) -> Money {
 }
 
 spec fn Right.target_of(self, period: Int) -> Money { @calendar.targets.get(period)?.amount else 0 }
+
+spec fn Right.targets_and_waivers(self) -> Money {
+  @calendar.targets.sum(target => target.amount)
+    + @concessions.sum(agreed => if agreed.terms is :waiver(waiver) { waiver.amount } else { 0 })
+}
+
+// Whether an event only says how well the exporter filled an order. For a shipment, `day` has to
+// be after the due date, since until then the order wouldn't have counted without it.
+spec fn Right.is_up_to_exporter(self, event: Event, day: Date) -> Bool {
+  match event {
+    :shortage(_) => true
+    :goods_return(goods) => goods.reason is :defective
+      or (@purchases.shipments.get(goods.shipment) is some(shipment) and shipment.is_late)
+    :shipment(shipment) => @purchases.orders.get(shipment.order) is some(order)
+      and order.deadline() <= @today
+      and order.deadline() < day
+    :reschedule(change) => @purchases.orders.get(change.order) is some(order)
+      and (order.due < @today or order.missed is not none or order.short > 0)
+    :grant(_) | :target(_) | :order(_) | :cancellation(_) | :notice(_) => false
+    :waiver(_) | :deferral(_) | :extension(_) | :withdrawal => false
+  }
+}

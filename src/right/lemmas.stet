@@ -85,7 +85,7 @@ proof fn keeping_days_keeps_the_balance(was: Right, now: Right, period: Int, day
 proof fn a_concession_only_eases(was: Right, now: Right, event: Event) {
   require event.is_concession(),
     was.accepts(event),
-    now.has_kept(event, was),
+    now.has_recorded_concession(event, was),
     now.today == was.today
   require every at: Int { now.counted(at, was.today) == was.counted(at, was.today) }
   claim now.has_only_eased(was)
