@@ -102,30 +102,22 @@ pub fn Right.advance_to(edit self, day: Date) {
   claim identical(self, Right { ..old self, today: day, lapse: @lapse })
 
   // Exclusivity ends if a make-up period closes with something left to make up, and not otherwise.
+  // A surplus that one period has used doesn't also save the right from another's shortfall.
   claim if @calendar.unfinished_make_up(old @today) is some(make_up) and make_up.last_day < day {
     if make_up.last_day.plus_days(1) is some(day_after) {
       @is_exclusive() == ((old self).owed_for(make_up, day_after) == 0)
+        and if @is_exclusive() { (old self).is_enough_to_make_up(0, make_up, day_after) }
     }
   } else {
     @lapse == old @lapse
   }
 
-  // The shortfall on record is the one that the make-up period closed with.
+  // The amount on record is the one that the make-up period closed with. Nobody loses a right over
+  // a period whose whole target is met by what counts toward it.
   claim if @lapse != old @lapse and @lapse is some(lapse) {
     lapse.make_up.last_day.plus_days(1) is some(day_after)
       and lapse.shortfall == (old self).owed_for(lapse.make_up, day_after)
-  }
-
-  // Nobody loses a right over a period whose whole target is met by what counts toward it.
-  claim if @lapse != old @lapse and @lapse is some(lapse) {
-    (old self).misses_target_at_close(lapse.make_up)
-  }
-
-  // A surplus that one period has used doesn't also save the right from another's shortfall.
-  claim if @calendar.unfinished_make_up(old @today) is some(make_up) and make_up.last_day < day {
-    if @is_exclusive() and make_up.last_day.plus_days(1) is some(day_after) {
-      (old self).is_enough_to_make_up(0, make_up, day_after)
-    }
+      and (old self).misses_target_at_close(lapse.make_up)
   }
 
   if @calendar.unfinished_make_up(@today) is some(make_up) and make_up.last_day < day {
