@@ -56,9 +56,7 @@ internal fn Calendar.add_target(edit self, today: Date, target: Target) {
   claim if fails { self == old self } else { @targets == old @targets + [target] }
 
   // What has been counted stays in its period.
-  claim every day: Date {
-    if day <= today { @period_for(day) == (old self).period_for(day) }
-  }
+  claim @has_kept_days_through(today, old self)
 
   if target.through < today { fail Refusal.target_in_the_past }
   if @targets.last() is some(last) and target.through <= last.through {

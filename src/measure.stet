@@ -126,34 +126,3 @@ pub spec fn is_tally_of(measured: Measure, period: Int, credits: [Credit]) -> Bo
 pub spec fn Credit.counted_in(self, period: Int) -> Money {
   if @period == period { @shipped - @returned + @unsupplied } else { 0 }
 }
-
-// Periods with the same totals carry the same surpluses, whatever the totals are made of.
-pub proof fn same_totals_carry_the_same(a: [Measure], b: [Measure], period: Int) {
-  require a.size == b.size, 0 <= period < a.size
-  require every at in 0..a.size {
-    a[at].target == b[at].target
-      and a[at].shipped - a[at].returned + a[at].unsupplied
-        == b[at].shipped - b[at].returned + b[at].unsupplied
-      and a[at].carried_in == carried_into(at, a)
-      and b[at].carried_in == carried_into(at, b)
-  }
-
-  claim a[period].carried_in == b[period].carried_in
-
-  if period > 0 { same_totals_carry_the_same(a, b, period - 1) }
-}
-
-pub proof fn larger_totals_carry_more(less: [Measure], more: [Measure], period: Int) {
-  require less.size == more.size, 0 <= period < less.size
-  require every at in 0..less.size {
-    less[at].target == more[at].target
-      and less[at].shipped - less[at].returned + less[at].unsupplied
-        <= more[at].shipped - more[at].returned + more[at].unsupplied
-      and less[at].carried_in == carried_into(at, less)
-      and more[at].carried_in == carried_into(at, more)
-  }
-
-  claim less[period].carried_in <= more[period].carried_in
-
-  if period > 0 { larger_totals_carry_more(less, more, period - 1) }
-}

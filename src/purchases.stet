@@ -326,18 +326,15 @@ pub spec fn Order.relief_for(
   if @deadline() < day and period == calendar.period_for(@deadline()) { part } else { 0 }
 }
 
+// An order counts only by the relief for what's left of it, since its shipments count for the rest.
 pub spec fn Order.counted(self, calendar: Calendar, period: Int, day: Date) -> Money {
-  is_owed = @deadline() < day and calendar.period_for(@deadline()) == period
-  if is_owed { @amount - @canceled - @shipped } else { 0 }
+  @relief_for(@amount - @canceled - @shipped, calendar, period, day)
 }
 
 // Two calendars that agree about the past give the same totals.
 pub proof fn same_past_same_totals(purchases: Purchases, a: Calendar, b: Calendar, today: Date) {
   require every _, shipment in purchases.shipments { shipment.counts_on <= today }
-  require every day: Date {
-    if day <= today { a.period_for(day) == b.period_for(day) }
-  }
-
+  require a.has_kept_days_through(today, b)
   claim every period: Int {
     purchases.shipped_toward(a, period) == purchases.shipped_toward(b, period)
       and purchases.counted(a, period, today) == purchases.counted(b, period, today)

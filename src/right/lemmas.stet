@@ -5,17 +5,17 @@ part of right
 // those alone, as each of the exporter's failures does, changes no shortfall.
 pub proof fn same_counts_same_shortfall(a: Right, b: Right, period: Size, day: Date) {
   require a.calendar.targets == b.calendar.targets, period <= a.calendar.targets.size
-  require every at: Int { a.counted(at, day) == b.counted(at, day) }
+  require a.counts_the_same_as(b, day)
   claim a.measures_on(day)[period].shortfall() == b.measures_on(day)[period].shortfall()
 
-  // The surplus that's carried in is the only other part of a shortfall.
-  measure.same_totals_carry_the_same(a.measures_on(day), b.measures_on(day), period)
+  counting_more_keeps_the_balance(a, day, b, day, period)
+  counting_more_keeps_the_balance(b, day, a, day, period)
 }
 
 // Nor does such an event change what's left to make up.
 pub proof fn same_counts_same_owed(a: Right, b: Right, make_up: MakeUp, day: Date) {
   require a.calendar == b.calendar
-  require every at: Int { a.counted(at, day) == b.counted(at, day) }
+  require a.counts_the_same_as(b, day)
   claim a.owed_for(make_up, day) == b.owed_for(make_up, day)
 
   counting_more_keeps_the_balance(a, day, b, day, make_up.period)
@@ -27,9 +27,7 @@ pub proof fn waiting_adds_no_shortfall(right: Right, period: Size, day: Date) {
   require period <= right.calendar.targets.size, right.today <= day
   claim right.measures_on(day)[period].shortfall() <= right.measures()[period].shortfall()
 
-  prove every at: Int { right.counted(at, right.today) <= right.counted(at, day) }
-
-  measure.larger_totals_carry_more(right.measures_on(right.today), right.measures_on(day), period)
+  counting_more_keeps_the_balance(right, right.today, right, day, period)
 }
 
 // Nor does it add to what's left to make up, so a distributor who is told that nothing is left
@@ -41,6 +39,7 @@ pub proof fn waiting_adds_nothing_owed(right: Right, make_up: MakeUp, day: Date)
   counting_more_keeps_the_balance(right, right.today, right, day, make_up.period)
 }
 
+// Counting more never hurts: with the same targets, no period stands any worse for it.
 proof fn counting_more_keeps_the_balance(
   a: Right,
   a_day: Date,
@@ -87,7 +86,7 @@ proof fn a_concession_only_eases(was: Right, now: Right, event: Event) {
     was.accepts(event),
     now.has_recorded_concession(event, was),
     now.today == was.today
-  require every at: Int { now.counted(at, was.today) == was.counted(at, was.today) }
+  require now.counts_the_same_as(was, was.today)
   claim now.has_only_eased(was)
 
   prove every period: Int {
@@ -102,7 +101,7 @@ proof fn a_concession_only_eases(was: Right, now: Right, event: Event) {
 
 // No target falls by more than its shortfall, and none rises in a period that's over.
 proof fn cutting_shortfalls_only_eases(was: Right, now: Right, period: Int, day: Date) {
-  require every at: Int { now.counted(at, day) == was.counted(at, day) }
+  require now.counts_the_same_as(was, day)
   require every at: Int {
     was.target_of(at) - now.target_of(at) <= max(-was.balance(at, day), 0)
   }
