@@ -100,8 +100,8 @@ internal fn Calendar.add_make_up(edit self, today: Date, period: Size, days: Day
     fail Refusal.make_up_is_running(latest.last_day)
   }
 
-  agreed = today.plus_days(days) else fail Refusal.make_up_past_the_calendar
-  last_day = max(agreed, @extended_to else agreed)
+  granted = today.plus_days(days) else fail Refusal.make_up_past_the_calendar
+  last_day = max(granted, @extended_to else granted)
   @make_ups.push(MakeUp { period, noticed: today, last_day })
 }
 

@@ -59,7 +59,7 @@ fn fields_for(clerk: Clerk, step: Step) -> List<Text> {
       field("period_through", "{clerk.end_of(period)}"),
       amount_field(amount),
     ]
-    :put_off(period, to, amount) => [
+    :defer(period, to, amount) => [
       field("type", "deferral"),
       field("period_through", "{clerk.end_of(period)}"),
       field("to_through", "{clerk.end_of(to)}"),

@@ -633,7 +633,7 @@ fn the_order() -> Text {
   entries.order("2025-11-01", "A", due: "2025-12-15", amount: 20)
 }
 
-test "an order that's put off in time is awaited, and counts when it's shipped" with scenarios {
+test "an order that's rescheduled in time is awaited, and counts when it's shipped" with scenarios {
   journal = [
     the_order(),
     entries.order("2025-11-02", "B", due: "2027-01-01", amount: 1),
@@ -666,7 +666,8 @@ test "an order that's brought forward is overdue after its new date" with scenar
   })
 }
 
-test "what's left of an order can be put off twice, and canceled by its new date" with scenarios {
+test "what's left of an order can be rescheduled twice, and canceled by its new date"
+    with scenarios {
   journal = [
     the_order(),
     entries.shipment("2025-12-01", "A1", "A", 12),
@@ -711,7 +712,7 @@ test "a reschedule needs goods that are left, and another date that isn't past" 
   expect_refusal([the_order(), entries.reschedule("2025-11-20", order, due)], reason)
 }
 
-test "goods that are put off and then reported short go by their new date" with scenarios {
+test "goods that are rescheduled and then reported short go by their new date" with scenarios {
   journal: List<Text> = [
     the_order(),
     entries.reschedule("2025-12-10", "A", due: "2026-03-01"),
@@ -728,7 +729,7 @@ test "goods that are put off and then reported short go by their new date" with 
   )
 }
 
-test "an overdue order keeps its relief, however often it's put off" with scenarios {
+test "an overdue order keeps its relief, however often it's rescheduled" with scenarios {
   journal: List<Text> = [
     the_order(),
     entries.reschedule("2025-12-16", "A", due: "2025-12-30"),
@@ -783,7 +784,8 @@ test "an order with a shortage can't be rescheduled until it has been overdue" w
   })
 }
 
-test "goods leave a make-up period only if they're put off before their shortage" with scenarios {
+test "goods leave a make-up period only if they're rescheduled before their shortage"
+    with scenarios {
   journal: List<Text> = [
     the_notice(),
     entries.order("2026-01-12", "A", due: "2026-02-01", amount: 20),

@@ -22,13 +22,13 @@ pub type Step =
   | take_back(shipment: Int, amount: Int, is_defective: Bool)
   | notice(period: Int)
   | waive(period: Int, amount: Int)
-  | put_off(period: Int, to: Int, amount: Int)
+  | defer(period: Int, to: Int, amount: Int)
   | extend(last_day: Int)
   | withdraw
 
 pub data Page { target: Int = 0, shipped: Int = 0, returned: Int = 0, unsupplied: Int = 0 }
 
-pub data Owed {
+pub data Ordered {
   due: Int,
   open: Int,
   short: Int = 0,
@@ -39,7 +39,7 @@ pub data Owed {
 
 pub data Sent { period: Int, kept: Int, is_late: Bool }
 pub data Warning { period: Int, day: Int, last_day: Int }
-pub data Loss { warning: Warning, shortfall: Int }
+pub data Loss { warning: Warning, left_to_make_up: Int }
 
 // A concession, as the library should list it and as the report should word it.
 pub data Memo { day: Int, terms: Terms, words: Text }
@@ -50,7 +50,7 @@ pub data Clerk {
   period_ends: List<Int> = [],
   pages: List<Page> = [Page {}],
   current: Int = 0,
-  orders: List<Owed> = [],
+  orders: List<Ordered> = [],
   shipments: List<Sent> = [],
   warning: Warning? = none,
   dropped_today: Warning? = none,
@@ -115,8 +115,8 @@ pub fn Clerk.close_day(edit self) {
   }
 
   if @warning is some(warning) and @day == warning.last_day {
-    shortfall = @left_to_make_up(warning)
-    if shortfall > 0 { @loss = Loss { warning, shortfall } }
+    left_to_make_up = @left_to_make_up(warning)
+    if left_to_make_up > 0 { @loss = Loss { warning, left_to_make_up } }
     @warning = none
   }
 
@@ -136,7 +136,7 @@ pub fn Clerk.enter(edit self, step: Step) -> Bool {
     }
     :order(due, amount) => {
       if due < @day { return false }
-      @orders.push(Owed { due, open: amount })
+      @orders.push(Ordered { due, open: amount })
     }
     :ship(at, amount) => {
       period = @orders.get(at)?.relieved else @open_page()
@@ -190,7 +190,7 @@ pub fn Clerk.enter(edit self, step: Step) -> Bool {
         "{amount}.00 waived for the period through {period_through}",
       )
     }
-    :put_off(period, to, amount) => {
+    :defer(period, to, amount) => {
       if not @may_let_off(period, amount) { return false }
       if to <= period or to >= @period_ends.size or to < @current { return false }
       @pages[period].target -= amount
@@ -253,7 +253,7 @@ pub fn Clerk.event_for(self, step: Step) -> Event {
     :notice(period) => :notice(Notice { period_through: @end_of(period) })
     :waive(period, amount) =>
       :waiver(Waiver { period_through: @end_of(period), amount: Money(amount) })
-    :put_off(period, to, amount) => :deferral(Deferral {
+    :defer(period, to, amount) => :deferral(Deferral {
       period_through: @end_of(period),
       to_through: @end_of(to),
       amount: Money(amount),
@@ -300,8 +300,8 @@ fn Clerk.draw_concession(self, edit rng: random.Rng) -> Step {
     0 => :waive(period, amount)
     1 | 2 => :extend((@warning?.last_day else @day) - 1 + rng.below(12))
     3 | 4 => :withdraw
-    5..=8 => :put_off(min(period, max(last - 1, 0)), last, amount)  // This is likelier to be valid.
-    else => :put_off(period, max(@period_ends.size - rng.below(3), 0), amount)
+    5..=8 => :defer(min(period, max(last - 1, 0)), last, amount)  // This is likelier to be valid.
+    else => :defer(period, max(@period_ends.size - rng.below(3), 0), amount)
   }
 }
 
@@ -311,7 +311,7 @@ fn Warning.make_up(self) -> MakeUp {
 
 fn Clerk.standing(self) -> Standing {
   if @loss is some(loss) {
-    return :ended(Lapse { make_up: loss.warning.make_up(), shortfall: Money(loss.shortfall) })
+    return :ended(Lapse { make_up: loss.warning.make_up(), shortfall: Money(loss.left_to_make_up) })
   }
 
   warning = @warning else return :exclusive
@@ -395,7 +395,9 @@ test "the runs include notices that take their last day from an earlier one's ex
     right = book.rights["R"]
     inherited += right.calendar.make_ups.count(make_up => {
       terms = Terms.extension(Extension { last_day: make_up.last_day })
-      right.concessions.any(agreed => agreed.date < make_up.noticed and agreed.terms == terms)
+      right.concessions.any(
+        concession => concession.date < make_up.noticed and concession.terms == terms
+      )
     })
   }
 

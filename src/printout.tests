@@ -28,7 +28,7 @@ pub fn summary_of(office: Office, at: Int) -> List<Text> {
 
   last_day = on_day(warning.last_day)
   standing = if clerk.loss is some(loss) {
-    "Not exclusive. The make-up period closed on {last_day}, {loss.shortfall}.00 short."
+    "Not exclusive. The make-up period closed on {last_day}, {loss.left_to_make_up}.00 short."
   } else {
     "Exclusive, with {clerk.left_to_make_up(warning)}.00 left to make up by {last_day}."
   }

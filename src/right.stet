@@ -11,9 +11,11 @@ import ./territory { Territory }
 
 part right/definitions, right/entry_rules, right/lemmas
 
-// The make-up period that ended a right's exclusivity, and what was left to make up at its close.
+// The make-up period that ended a right's exclusivity. Despite its name, `shortfall` is what was
+// left to make up at the close, which can be less than the missed period's `Measure.shortfall`.
 pub data Lapse { make_up: MakeUp, shortfall: Amount }
 
+// `still_to_buy` is what's left to make up today, and so can be less than that shortfall too.
 pub type Standing =
   | exclusive
   | making_up(make_up: MakeUp, still_to_buy: Money)  // The right is still exclusive.
@@ -28,11 +30,16 @@ pub type Right {
   pub readonly concessions: List<Concession> = [],  // In the order that they were taken.
   pub readonly lapse: Lapse? = none,
 }
-  // Every notice has been given, and allows all the days that were agreed or has been withdrawn.
+  // Every notice has been given, and allows all the days that the grant gives or has been
+  // withdrawn.
   claim every make_up in @calendar.make_ups {
     make_up.noticed <= @today
-      and make_up.noticed.plus_days(@grant.make_up_days) is some(agreed)
-      and if make_up.is_withdrawn { make_up.last_day <= @today } else { agreed <= make_up.last_day }
+      and make_up.noticed.plus_days(@grant.make_up_days) is some(granted)
+      and if make_up.is_withdrawn {
+        make_up.last_day <= @today
+      } else {
+        granted <= make_up.last_day
+      }
   }
 
   // A right that isn't exclusive was given a notice, and the make-up period is over.
@@ -44,8 +51,8 @@ pub type Right {
 
   // Nobody loses a right over a withdrawn notice, or within any extension that they were given.
   claim if @lapse is some(lapse) {
-    every agreed in @concessions {
-      match agreed.terms {
+    every concession in @concessions {
+      match concession.terms {
         :withdrawal(noticed) => noticed != lapse.make_up.noticed
         :extension(extension) => extension.last_day < @today
         :waiver(_) | :deferral(_) => true
@@ -53,13 +60,13 @@ pub type Right {
     }
   }
 
-  claim every agreed in @concessions {
-    agreed.date <= @today and agreed.is_honored_by(@calendar.make_ups.last())
+  claim every concession in @concessions {
+    concession.date <= @today and concession.is_honored_by(@calendar.make_ups.last())
   }
 
   // The calendar has the latest day that any extension has given.
-  claim every agreed in @concessions {
-    if agreed.terms is :extension(extension) {
+  claim every concession in @concessions {
+    if concession.terms is :extension(extension) {
       @calendar.extended_to is some(latest) and extension.last_day <= latest
     }
   }
@@ -105,7 +112,7 @@ pub fn Right.advance_to(edit self, day: Date) {
   // A surplus that one period has used doesn't also save the right from another's shortfall.
   claim if @calendar.unfinished_make_up(old @today) is some(make_up) and make_up.last_day < day {
     if make_up.last_day.plus_days(1) is some(day_after) {
-      @is_exclusive() == ((old self).owed_for(make_up, day_after) == 0)
+      @is_exclusive() == ((old self).spec_left_to_make_up(make_up, day_after) == 0)
         and if @is_exclusive() { (old self).is_enough_to_make_up(0, make_up, day_after) }
     }
   } else {
@@ -116,27 +123,27 @@ pub fn Right.advance_to(edit self, day: Date) {
   // a period whose whole target is met by what counts toward it.
   claim if @lapse != old @lapse and @lapse is some(lapse) {
     lapse.make_up.last_day.plus_days(1) is some(day_after)
-      and lapse.shortfall == (old self).owed_for(lapse.make_up, day_after)
+      and lapse.shortfall == (old self).spec_left_to_make_up(lapse.make_up, day_after)
       and (old self).misses_target_at_close(lapse.make_up)
   }
 
   if @calendar.unfinished_make_up(@today) is some(make_up) and make_up.last_day < day {
-    if Amount.of(@closing_shortfall(make_up)) is some(shortfall) {
-      @lapse = Lapse { make_up, shortfall }
+    if Amount.of(@left_to_make_up_at_close(make_up)) is some(left) {
+      @lapse = Lapse { make_up, shortfall: left }
     }
   }
 
   @today = day
 }
 
-fn Right.closing_shortfall(self, make_up: MakeUp) -> Money {
+fn Right.left_to_make_up_at_close(self, make_up: MakeUp) -> Money {
   day_after = make_up.last_day.plus_days(1) else panic("a later day has been reached")
   @left_to_make_up(make_up, day_after)
 }
 
 fn Right.left_to_make_up(self, make_up: MakeUp, day: Date) -> Money {
   require make_up.period < @calendar.period_on(make_up.noticed)
-  claim result == @owed_for(make_up, day)
+  claim result == @spec_left_to_make_up(make_up, day)
   claim @is_enough_to_make_up(result, make_up, day)
 
   over = @calendar.period_on(make_up.noticed)
@@ -249,7 +256,7 @@ fn Right.waive(edit self, waiver: Waiver) {
   claim @calendar.has_kept_days_through(@today, old @calendar)
 
   if not @is_exclusive() { fail Refusal.not_exclusive }
-  period = @period_owing(waiver.period_through, waiver.amount)
+  period = @period_short_by(waiver.period_through, waiver.amount)
 
   @calendar.reduce_target(period, waiver.amount)
   @concessions.push(Concession { date: @today, terms: :waiver(waiver) })
@@ -262,7 +269,7 @@ fn Right.defer(edit self, deferral: Deferral) {
   claim @calendar.has_kept_days_through(@today, old @calendar)
 
   if not @is_exclusive() { fail Refusal.not_exclusive }
-  from = @period_owing(deferral.period_through, deferral.amount)
+  from = @period_short_by(deferral.period_through, deferral.amount)
   to = @calendar.period_ending(deferral.to_through)
 
   @calendar.defer(@today, from, to, deferral.amount)
@@ -270,7 +277,7 @@ fn Right.defer(edit self, deferral: Deferral) {
 }
 
 // Returns the period that ends on a day, or fails unless it's short by at least `amount`.
-fn Right.period_owing(self, through: Date, amount: Amount) -> Size {
+fn Right.period_short_by(self, through: Date, amount: Amount) -> Size {
   period = @calendar.period_ending(through)
   shortfall = @measures()[period].shortfall()
   if amount > shortfall { fail Refusal.more_than_the_shortfall(shortfall) }
@@ -315,7 +322,7 @@ pub fn Right.standing(self) -> Standing {
   // What's left to make up is what the close would go by, and uses no surplus twice.
   claim if result is :making_up(make_up, still_to_buy) {
     @calendar.make_ups.last() == make_up
-      and still_to_buy == @owed_for(make_up, @today)
+      and still_to_buy == @spec_left_to_make_up(make_up, @today)
       and @is_enough_to_make_up(still_to_buy, make_up, @today)
   }
 

@@ -60,7 +60,7 @@ code=0
 [ "$code" = 1 ]
 grep -q 'with 0.00 left to make up by 2020-01-25' out
 
-# Then 20 years of monthly orders are never shipped. Each is put off in time, and again once overdue.
+# Then 20 years of monthly orders are never shipped. Each is rescheduled in time, and again once overdue.
 awk 'function entry(day, rest) {
   printf "{\"date\":\"%s-%s\",\"right\":\"R%d\",\"type\":%s}\n", month, day, right, rest
 }

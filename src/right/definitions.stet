@@ -23,7 +23,7 @@ pub spec fn Right.has_the_entries_of(self, other: Right) -> Bool {
 
 // What's left to make up as of a day: the smaller of the missed period's shortfall and what the
 // distributor is behind overall, in the periods that were over at the notice.
-spec fn Right.owed_for(self, make_up: MakeUp, day: Date) -> Money {
+spec fn Right.spec_left_to_make_up(self, make_up: MakeUp, day: Date) -> Money {
   behind = @behind(@calendar.period_on(make_up.noticed), day)
   max(min(-@balance(make_up.period, day), behind), 0)
 }
@@ -57,8 +57,8 @@ spec fn Right.is_enough_to_make_up(self, amount: Money, make_up: MakeUp, day: Da
 }
 
 spec fn Right.was_extended_to(self, day: Date) -> Bool {
-  any agreed in @concessions {
-    agreed.terms is :extension(extension) and extension.last_day == day
+  any concession in @concessions {
+    concession.terms is :extension(extension) and extension.last_day == day
   }
 }
 
@@ -88,7 +88,11 @@ spec fn Right.target_of(self, period: Int) -> Money { @calendar.targets.get(peri
 
 spec fn Right.targets_and_waivers(self) -> Money {
   @calendar.targets.sum(target => target.amount)
-    + @concessions.sum(agreed => if agreed.terms is :waiver(waiver) { waiver.amount } else { 0 })
+    + @concessions.sum(concession => if concession.terms is :waiver(waiver) {
+      waiver.amount
+    } else {
+      0
+    })
 }
 
 // Whether an event only says how well the exporter filled an order. For a shipment, `day` has to

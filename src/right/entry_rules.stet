@@ -195,8 +195,8 @@ spec fn Right.has_recorded_notice(self, notice: Notice, was: Right) -> Bool {
 spec fn Right.is_last_day_promised(self, day: Date) -> Bool {
   @today.plus_days(@grant.make_up_days) is some(granted)
     and (day == granted or (granted < day and @was_extended_to(day)))
-    and every agreed in @concessions {
-      if agreed.terms is :extension(extension) { extension.last_day <= day }
+    and every concession in @concessions {
+      if concession.terms is :extension(extension) { extension.last_day <= day }
     }
 }
 
@@ -212,12 +212,12 @@ spec fn Right.has_spared_the_past_of(self, was: Right) -> Bool {
 // --- Concessions
 
 spec fn Right.accepts_waiver(self, waiver: Waiver) -> Bool {
-  @lapse is none and @owes(waiver.period_through, waiver.amount)
+  @lapse is none and @is_short_by(waiver.period_through, waiver.amount)
 }
 
 spec fn Right.accepts_deferral(self, deferral: Deferral) -> Bool {
   @lapse is none
-    and @owes(deferral.period_through, deferral.amount)
+    and @is_short_by(deferral.period_through, deferral.amount)
     and deferral.period_through < deferral.to_through
     and @today <= deferral.to_through
     and any target in @calendar.targets {
@@ -225,7 +225,7 @@ spec fn Right.accepts_deferral(self, deferral: Deferral) -> Bool {
     }
 }
 
-spec fn Right.owes(self, through: Date, amount: Money) -> Bool {
+spec fn Right.is_short_by(self, through: Date, amount: Money) -> Bool {
   any period, target in @calendar.targets {
     target.through == through and @balance(period, @today) + amount <= 0
   }

@@ -13,10 +13,10 @@ pub proof fn same_counts_same_shortfall(a: Right, b: Right, period: Size, day: D
 }
 
 // Nor does such an event change what's left to make up.
-pub proof fn same_counts_same_owed(a: Right, b: Right, make_up: MakeUp, day: Date) {
+pub proof fn same_counts_same_left_to_make_up(a: Right, b: Right, make_up: MakeUp, day: Date) {
   require a.calendar == b.calendar
   require a.counts_the_same_as(b, day)
-  claim a.owed_for(make_up, day) == b.owed_for(make_up, day)
+  claim a.spec_left_to_make_up(make_up, day) == b.spec_left_to_make_up(make_up, day)
 
   counting_more_keeps_the_balance(a, day, b, day, make_up.period)
   counting_more_keeps_the_balance(b, day, a, day, make_up.period)
@@ -32,9 +32,9 @@ pub proof fn waiting_adds_no_shortfall(right: Right, period: Size, day: Date) {
 
 // Nor does it add to what's left to make up, so a distributor who is told that nothing is left
 // keeps its right unless more is entered.
-pub proof fn waiting_adds_nothing_owed(right: Right, make_up: MakeUp, day: Date) {
+pub proof fn waiting_adds_nothing_to_make_up(right: Right, make_up: MakeUp, day: Date) {
   require right.today <= day
-  claim right.owed_for(make_up, day) <= right.owed_for(make_up, right.today)
+  claim right.spec_left_to_make_up(make_up, day) <= right.spec_left_to_make_up(make_up, right.today)
 
   counting_more_keeps_the_balance(right, right.today, right, day, make_up.period)
 }
