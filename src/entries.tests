@@ -1,12 +1,15 @@
-// Writes the journal of one right, R, which has skincare in VN.
+// Writes a journal's lines. They're for the right R, unless another is named.
 import ./money { Money }
 
-fn entry(day: Str, rest: Str) -> Text {
-  "\{'date':'{day}','right':'R','type':{rest}}\n".replace("'", `"`)
+fn entry(day: Str, rest: Str, right: Str = "R") -> Text {
+  "\{'date':'{day}','right':'{right}','type':{rest}}\n".replace("'", `"`)
 }
 
-pub fn grant(day: Str) -> Text {
-  entry(day, "'grant','distributor':'D','country':'VN','product_line':'skincare','make_up_days':30")
+pub fn date_of(line: Str) -> Str { line.trim_prefix(`{"date":"`).cut('"').0 }
+
+pub fn grant(day: Str, right: Str, distributor: Str, country: Str) -> Text {
+  territory = "'country':'{country}','product_line':'skincare'"
+  entry(day, "'grant','distributor':'{distributor}',{territory},'make_up_days':30", right)
 }
 
 fn target(through: Str) -> Text {
@@ -21,11 +24,11 @@ pub fn shipment(day: Str, id: Str, order_id: Str, amount: Money) -> Text {
   entry(day, "'shipment','id':'{id}','order':'{order_id}','amount':{amount}")
 }
 
-pub fn shortage(day: Str, order_id: Str, amount: Int) -> Text {
+pub fn shortage(day: Str, order_id: Str, amount: Money) -> Text {
   entry(day, "'shortage','order':'{order_id}','amount':{amount}")
 }
 
-pub fn cancellation(day: Str, order_id: Str, amount: Int) -> Text {
+pub fn cancellation(day: Str, order_id: Str, amount: Money) -> Text {
   entry(day, "'cancellation','order':'{order_id}','amount':{amount}")
 }
 
@@ -33,7 +36,7 @@ pub fn reschedule(day: Str, order_id: Str, due: Str) -> Text {
   entry(day, "'reschedule','order':'{order_id}','due':'{due}'")
 }
 
-pub fn goods_return(day: Str, shipment_id: Str, amount: Int, reason: Str) -> Text {
+pub fn goods_return(day: Str, shipment_id: Str, amount: Money, reason: Str) -> Text {
   entry(day, "'return','shipment':'{shipment_id}','amount':{amount},'reason':'{reason}'")
 }
 
@@ -66,5 +69,5 @@ pub fn withdrawal(day: Str) -> Text { entry(day, "'withdrawal'") }
 // Six lines, with 30 make-up days, targets of 100 for 2025 to 2027, and 80 bought in 2025.
 pub fn short_by_20() -> Text {
   targets = ["2025-12-31", "2026-12-31", "2027-12-31"].map(target).join("")
-  grant("2025-01-01") + targets + purchase("2025-04-01", 80)
+  grant("2025-01-01", "R", "D", "VN") + targets + purchase("2025-04-01", 80)
 }

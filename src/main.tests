@@ -292,14 +292,9 @@ test "a territory can't be granted again if goods before the notice saved it" wi
   journal = [
     entries.purchase("2026-01-08", 20),
     entries.notice("2026-01-10", 2025),
-    entries.grant("2026-02-10").replace(`"R"`, `"S"`),
+    entries.grant("2026-02-10", "S", "D", "VN"),
   ]
-  with_entries(journal, () => {
-    expect run_command("report journal 2026-02-10") == CommandResult {
-      exit_code: 2,
-      stderr: "exclusivity: line 10: the territory is still exclusive under R\n",
-    }
-  })
+  expect_refusal(journal, "the territory is still exclusive under R")
 }
 
 test "a notice is refused if an earlier one reached back and filled its shortfall" with scenarios {
@@ -309,12 +304,7 @@ test "a notice is refused if an earlier one reached back and filled its shortfal
     entries.purchase("2027-01-20", 20),
     entries.notice("2027-03-01", 2026),
   ]
-  with_entries(journal, () => {
-    expect run_command("report journal 2027-03-01") == CommandResult {
-      exit_code: 2,
-      stderr: "exclusivity: line 12: the period has no shortfall to give notice of\n",
-    }
-  })
+  expect_refusal(journal, "the period has no shortfall to give notice of")
 }
 
 test "goods that are turned away for coming a year late keep their relief" with scenarios {
@@ -330,12 +320,10 @@ test "goods that are turned away for coming a year late keep their relief" with 
     expect figures_on("2026-11-05", :unsupplied) == "20 0 0"
   })
 
-  with_entries(journal + [entries.notice("2026-11-10", 2025)], () => {
-    expect run_command("report journal 2026-11-10") == CommandResult {
-      exit_code: 2,
-      stderr: "exclusivity: line 10: the period has no shortfall to give notice of\n",
-    }
-  })
+  expect_refusal(
+    journal + [entries.notice("2026-11-10", 2025)],
+    "the period has no shortfall to give notice of",
+  )
 }
 
 test "each shipment of an order is late or on time by its own date" with scenarios {
@@ -354,12 +342,17 @@ test "each shipment of an order is late or on time by its own date" with scenari
   })
 }
 
-// Expects that the journal is refused at the last of these entries.
-fn expect_refusal(more: [Text], reason: Str) {
-  number = (entries.short_by_20() + more.join("")).lines().size
+// Expects that the journal is refused at a line, which is its last unless one is given. It's asked
+// about as of its first day, and as of that line's.
+fn expect_refusal(more: [Text], reason: Str, line: Int? = none) {
+  journal = entries.short_by_20() + more.join("")
+  lines = journal.lines()
+  number = line else lines.size
   with_entries(more, () => {
-    expect run_command("report journal 2025-01-01")
-      == CommandResult { exit_code: 2, stderr: "exclusivity: line {number}: {reason}\n" }
+    for day in ["2025-01-01", entries.date_of(lines[number - 1])] {
+      expect run_command("report journal {day}")
+        == CommandResult { exit_code: 2, stderr: "exclusivity: line {number}: {reason}\n" }
+    }
   })
 }
 
@@ -415,12 +408,11 @@ test "a waiver needs a target that's short by as much, and a right that hasn't e
 }
 
 test "a waiver is refused if a forgotten purchase leaves less to waive" with scenarios {
-  with_entries([entries.waiver("2026-01-20", 2025, 20), entries.purchase("2025-12-01", 1)], () => {
-    expect run_command("report journal 2026-01-20") == CommandResult {
-      exit_code: 2,
-      stderr: "exclusivity: line 7: the amount is more than the period's shortfall of 19.00\n",
-    }
-  })
+  expect_refusal(
+    [entries.waiver("2026-01-20", 2025, 20), entries.purchase("2025-12-01", 1)],
+    "the amount is more than the period's shortfall of 19.00",
+    line: 7,
+  )
 }
 
 test "a waiver and a deferral change the targets from their date, and end the report"
@@ -501,17 +493,13 @@ test "an extension keeps the right to its new last day, and covers the added day
 }
 
 test "a forgotten extension stops a grant that was made within it" with scenarios {
-  journal: List<Text> = [
-    the_notice(),
-    entries.grant("2026-02-15").replace(`"R"`, `"S"`).replace(`"D"`, `"E"`),
-  ]
+  journal: List<Text> = [the_notice(), entries.grant("2026-02-15", "S", "E", "VN")]
   with_entries(journal, () => { expect report_on("2026-02-15").has("S: E, skincare in VN") })
-  with_entries(journal + [entries.extension("2026-02-09", last_day: "2026-03-11")], () => {
-    expect run_command("report journal 2026-02-15") == CommandResult {
-      exit_code: 2,
-      stderr: "exclusivity: line 8: the territory is still exclusive under R\n",
-    }
-  })
+  expect_refusal(
+    journal + [entries.extension("2026-02-09", last_day: "2026-03-11")],
+    "the territory is still exclusive under R",
+    line: 8,
+  )
 }
 
 test "an extension needs a running make-up period, and a later last day" with scenarios {
@@ -814,7 +802,7 @@ test "a distributor that's ahead overall keeps its right, and the table stays" w
   })
 
   expect_refusal(
-    journal + [entries.grant("2027-02-01").replace(`"R"`, `"S"`).replace(`"D"`, `"E"`)],
+    journal + [entries.grant("2027-02-01", "S", "E", "VN")],
     "the territory is still exclusive under R",
   )
 }
@@ -866,7 +854,7 @@ test "a later period's return adds to what's left, up to the missed one's shortf
   journal = [
     entries.purchase("2026-06-01", 110),
     entries.notice("2027-01-10", 2025),
-    entries.goods_return("2027-01-20", "2026-06-01", returned, "unwanted"),
+    entries.goods_return("2027-01-20", "2026-06-01", Money(returned), "unwanted"),
   ]
   with_entries(journal, () => {
     expect standing_on("2027-01-20") == "Exclusive, with {left} left to make up by 2027-02-09."
@@ -916,13 +904,12 @@ test "a period that ends during the make-up period adds nothing to what's left" 
   })
 }
 
-// Grants skincare in a country to Lotus.
-fn to_lotus(day: Str, id: Str, country: Str) -> Text {
-  entries.grant(day).replace(`"R"`, `"` + id + `"`).replace(`"D"`, `"Lotus"`).replace("VN", country)
-}
-
 test "a yes from may-appoint names a later grant of that territory" with scenarios {
-  journal = [the_notice(), to_lotus("2026-04-01", "S", "VN"), to_lotus("2026-05-01", "T", "TH")]
+  journal = [
+    the_notice(),
+    entries.grant("2026-04-01", "S", "Lotus", "VN"),
+    entries.grant("2026-05-01", "T", "Lotus", "TH"),
+  ]
   warning = "A distributor may be appointed. No right had been granted for that country and "
     + "product line by 2026-03-01, so check their spelling.\n"
   with_entries(journal, () => {
@@ -947,7 +934,7 @@ test "a yes from may-appoint names a later grant of that territory" with scenari
 }
 
 test "a later grant's names can't add a line to the answer" with scenarios {
-  with_entries([to_lotus("2026-05-01", `T\n1`, "TH").replace("Lotus", `Lo\ntus`)], () => {
+  with_entries([entries.grant("2026-05-01", `T\n1`, `Lo\ntus`, "TH")], () => {
     expect run_command("may-appoint journal 2026-03-01 TH skincare").stdout.lines().last()
       == "But this territory is granted to Lo\u{fffd}tus from 2026-05-01, under T\u{fffd}1."
   })
