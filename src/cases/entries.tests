@@ -1,5 +1,5 @@
 // Writes a journal's lines. They're for the right R, unless another is named.
-import ./money { Money }
+import ../money { Money }
 
 fn entry(day: Str, rest: Str, right: Str = "R") -> Text {
   "\{'date':'{day}','right':'{right}','type':{rest}}\n".replace("'", `"`)
@@ -71,3 +71,9 @@ pub fn short_by_20() -> Text {
   targets = ["2025-12-31", "2026-12-31", "2027-12-31"].map(target).join("")
   grant("2025-01-01", "R", "D", "VN") + targets + purchase("2025-04-01", 80)
 }
+
+// The notice for that shortfall. Its make-up period's last day is 2026-02-09.
+pub fn the_notice() -> Text { notice("2026-01-10", 2025) }
+
+// An order that would meet 2025's target.
+pub fn the_order() -> Text { order("2025-11-01", "A", due: "2025-12-15", amount: 20) }
