@@ -1,3 +1,20 @@
+expect Territory("VN", " Skin  Care") == Territory("VN", "skin-care")
+expect Territory("VN", "기초 화장품") == Territory("VN", "기초화장품")
+expect Territory("VN", "skincare") != Territory("TH", "skincare")
+expect Territory("VN", "skincare") != Territory("VN", "suncare")
+
+test "every kind of space, hyphen and underscore is ignored in a product line" {
+  spaces = " \t\u{a0}\u{200b}\u{3000}"
+  hyphens = "-\u{ad}\u{2010}\u{2011}\u{2013}\u{ff0d}"
+  for separator in (spaces + hyphens + "_\u{ff3f}").chars {
+    expect Territory("VN", "skin{separator}care") == Territory("VN", "skincare")
+  }
+}
+
+test "other marks tell product lines apart" {
+  expect Territory("VN", "SPF 50{each("+", "%", ".", "0")}") != Territory("VN", "SPF 50")
+}
+
 test "a product line is the same in full-width letters, or with typeset marks" {
   (plain, pasted) = each(
     ("BB cream", "\u{ff22}\u{ff22} cream"),
