@@ -27,7 +27,7 @@ pub type Column =
   | shortfall
   | surplus
 
-// Returns a column's figures for 2025, 2026 and 2027.
+// Returns a column's figures for each year that has a target, one right after another.
 pub fn figures_on(day: Str, column: Column) -> Text {
   report_on(day)
     .filter(row => row.cut(' ').0.ends_with("-12-31"))

@@ -130,9 +130,9 @@ test "an extension keeps the right to its new last day, and covers the added day
     expect standing_on("2026-02-10") == standing
     expect run_command("report journal 2026-02-10").stdout
       .ends_with(" 20.00\n\n  2026-02-09: make-up period extended to 2026-03-11.\n")
-    expect run_command("may-appoint journal 2026-02-10 VN skincare") == CommandResult {
+    expect run_command("may-appoint journal 2026-02-10 TH sun") == CommandResult {
       exit_code: 1,
-      stdout: "No second distributor may be appointed.\nR: D, skincare in VN\n{standing}\n"
+      stdout: "No second distributor may be appointed.\nR: Siam Glow, sun in TH\n{standing}\n"
         + "Notice was given on 2026-01-10 for the period through 2025-12-31.\n",
     }
 
@@ -216,8 +216,8 @@ test "a fresh notice runs at least as long as a withdrawn one was extended" with
   journal = withdrawn + [entries.notice("2026-01-21", 2025)]
   with_entries(journal, () => {
     expect standing_on("2026-01-21") == "Exclusive, with 20.00 left to make up by 2026-06-30."
-    expect run_command("may-appoint journal 2026-06-30 VN skincare").exit_code == 1
-    expect run_command("may-appoint journal 2026-07-01 VN skincare").exit_code == 0
+    expect run_command("may-appoint journal 2026-06-30 TH sun").exit_code == 1
+    expect run_command("may-appoint journal 2026-07-01 TH sun").exit_code == 0
   })
 
   with_entries(journal + [entries.purchase("2026-03-01", 20)], () => {

@@ -8,12 +8,12 @@ fn entry(day: Str, rest: Str, right: Str = "R") -> Text {
 pub fn date_of(line: Str) -> Str { line.trim_prefix(`{"date":"`).cut('"').0 }
 
 pub fn grant(day: Str, right: Str, distributor: Str, country: Str) -> Text {
-  territory = "'country':'{country}','product_line':'skincare'"
+  territory = "'country':'{country}','product_line':'sun'"
   entry(day, "'grant','distributor':'{distributor}',{territory},'make_up_days':30", right)
 }
 
-fn target(through: Str) -> Text {
-  entry("2025-01-01", "'target','through':'{through}','amount':100")
+pub fn target(day: Str, year: Int, amount: Money, right: Str = "R") -> Text {
+  entry(day, "'target','through':'{year}-12-31','amount':{amount}", right)
 }
 
 pub fn order(day: Str, id: Str, due: Str, amount: Money) -> Text {
@@ -45,8 +45,8 @@ pub fn purchase(day: Str, amount: Money) -> Text {
   order(day, day, day, amount) + shipment(day, day, day, amount)
 }
 
-pub fn notice(day: Str, year: Int) -> Text {
-  entry(day, "'notice','period_through':'{year}-12-31'")
+pub fn notice(day: Str, year: Int, right: Str = "R") -> Text {
+  entry(day, "'notice','period_through':'{year}-12-31'", right)
 }
 
 pub fn waiver(day: Str, year: Int, amount: Money) -> Text {
@@ -68,8 +68,8 @@ pub fn withdrawal(day: Str) -> Text { entry(day, "'withdrawal'") }
 
 // Six lines, with 30 make-up days, targets of 100 for 2025 to 2027, and 80 bought in 2025.
 pub fn short_by_20() -> Text {
-  targets = ["2025-12-31", "2026-12-31", "2027-12-31"].map(target).join("")
-  grant("2025-01-01", "R", "D", "VN") + targets + purchase("2025-04-01", 80)
+  targets = [2025, 2026, 2027].map(year => target("2025-01-01", year, 100)).join("")
+  grant("2025-01-01", "R", "Siam Glow", "TH") + targets + purchase("2025-04-01", 80)
 }
 
 // The notice for that shortfall. Its make-up period's last day is 2026-02-09.

@@ -9,13 +9,13 @@ test "a distributor that's ahead overall keeps its right, and the table stays" w
   with_entries(journal, () => {
     expect standing_on("2027-01-01") == "Exclusive, with 0.00 left to make up by 2027-01-31."
     expect standing_on("2027-02-01") == "Exclusive."
-    expect run_command("may-appoint journal 2027-02-01 VN skincare").exit_code == 1
+    expect run_command("may-appoint journal 2027-02-01 TH sun").exit_code == 1
     expect figures_on("2027-02-01", :shortfall) == "20 0 0"
     expect figures_on("2027-02-01", :carried_in) == "0 0 400"
   })
 
   expect_refusal(
-    journal + [entries.grant("2027-02-01", "S", "E", "VN")],
+    journal + [entries.grant("2027-02-01", "S", "E", "TH")],
     "the territory is still exclusive under R",
   )
 }

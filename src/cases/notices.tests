@@ -1,4 +1,4 @@
-// Which days a notice takes for the period that was missed.
+// When a notice may be given, and which days it takes for the period that was missed.
 import server/scenarios { run_command }
 import ./command { expect_refusal, figures_on, standing_on, with_entries }
 import ./entries
@@ -11,7 +11,7 @@ test "goods that come before the notice make up the shortfall from its date" wit
   ]
   with_entries(journal, () => {
     expect standing_on("2026-02-10") == "Exclusive."
-    expect run_command("may-appoint journal 2026-02-10 VN skincare").exit_code == 1
+    expect run_command("may-appoint journal 2026-02-10 TH sun").exit_code == 1
 
     expect figures_on("2026-01-09", :shipped) == "80 20 0"
     expect figures_on("2026-01-09", :shortfall) == "20 80 100"
@@ -83,4 +83,13 @@ test "a notice is refused if an earlier one reached back and filled its shortfal
     entries.notice("2027-03-01", 2026),
   ]
   expect_refusal(journal, "the period has no shortfall to give notice of")
+}
+
+test "a make-up period can end with the year 9999, and no later" with scenarios {
+  with_entries([entries.notice("9999-12-01", 2025)], () => {
+    expect standing_on("9999-12-31") == "Exclusive, with 20.00 left to make up by 9999-12-31."
+  })
+
+  too_late = entries.notice("9999-12-02", 2025)
+  expect_refusal([too_late], "the make-up period would end after the year 9999", line: 7)
 }

@@ -186,3 +186,12 @@ test "goods leave a make-up period only if they're rescheduled before their shor
       == "Not exclusive. The make-up period closed on 2026-02-09, 20.00 short."
   })
 }
+
+test "a shortage stops a reschedule on a later line of the same date" with scenarios {
+  journal = [
+    the_order(),
+    entries.shortage("2025-12-10", "A", 5),
+    entries.reschedule("2025-12-10", "A", due: "2026-03-01"),
+  ]
+  expect_refusal(journal, shortage_reason(5, "2025-12-15"), line: 9)
+}
