@@ -9,7 +9,7 @@ pub data Measure {
   carried_in: Money = 0,  // The surplus of the period before.
   shipped: Money = 0,
   returned: Money = 0,
-  unsupplied: Money = 0,  // Ordered, but never shipped, or sent back as defective.
+  unsupplied: Money = 0,  // What's overdue and unshipped, and returns of defective or late goods.
 }
 
 // Returns the target less what the exporter failed to supply.

@@ -1,4 +1,5 @@
-// One distributor's exclusive right, and all that has been entered about it.
+// One distributor's exclusive right, and all that has been entered about it. This file has the code
+// and its claims. The spec functions and lemmas behind those are in right/.
 import time { Date }
 import ./calendar { Calendar, MakeUp, Target }
 import ./concession { Concession, Deferral, Extension, Terms, Waiver }
@@ -30,8 +31,7 @@ pub type Right {
   pub readonly concessions: List<Concession> = [],  // In the order that they were taken.
   pub readonly lapse: Lapse? = none,
 }
-  // Every notice has been given, and allows all the days that the grant gives or has been
-  // withdrawn.
+  // Every notice has been given, and allows all of the grant's days or has been withdrawn.
   claim every make_up in @calendar.make_ups {
     make_up.noticed <= @today
       and make_up.noticed.plus_days(@grant.make_up_days) is some(granted)

@@ -1,4 +1,4 @@
-// The terms that the claims on a right use. They're worked out apart from the code that they check.
+// The terms that the claims on a right use.
 part of right
 
 // A claim can't call a method that edits, so the book's claims call these two.
@@ -87,12 +87,11 @@ spec fn Right.balance(self, period: Int, day: Date) -> Money {
 spec fn Right.target_of(self, period: Int) -> Money { @calendar.targets.get(period)?.amount else 0 }
 
 spec fn Right.targets_and_waivers(self) -> Money {
-  @calendar.targets.sum(target => target.amount)
-    + @concessions.sum(concession => if concession.terms is :waiver(waiver) {
-      waiver.amount
-    } else {
-      0
-    })
+  waived = @concessions.sum(concession => {
+    if concession.terms is :waiver(waiver) { waiver.amount } else { 0 }
+  })
+
+  @calendar.targets.sum(target => target.amount) + waived
 }
 
 // Whether an event only says how well the exporter filled an order. For a shipment, `day` has to
