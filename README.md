@@ -1,89 +1,80 @@
 # Distributor Exclusivity Upkeep
 
-Tracks whether overseas distributors have kept their exclusive territories. It's a library, with a
-small command that reads the sales team's journal and answers as of any date.
+A Korean cosmetics exporter sells through distributors overseas. It grants each one the exclusive
+**right** to a **territory**, which is one product line in one country, for as long as the
+distributor keeps buying enough. This program tells the exporter's sales team which rights are still
+exclusive, and whether a second distributor may be appointed. It's a library, with a small command
+that reads the team's **journal** of what has happened, and answers as of any date.
 
-    stet build
-    tmp/main report example/journal.jsonl 2026-02-10
-    tmp/main may-appoint example/journal.jsonl 2026-02-10 TH suncare
+A right has a **target** to buy in each **period**, such as a year. Buying more leaves a **surplus**,
+and buying less leaves a **shortfall**. Goods that the exporter failed to supply lower the target,
+which is called **relief**. If a period ends short, the exporter may give a warning **notice**. That
+starts a **make-up period**, in which the distributor can buy what's missing and keep its right.
 
-`report` shows each right's standing, periods and unfilled orders, as in
-[example/report.txt](example/report.txt), and then any concessions. `may-appoint` says whether a
-second distributor may be appointed, and exits with 0 for yes and 1 for no. Both exit with 2, and
-give no answer, if the command line or any line of the journal is wrong.
+## An example
+Siam Glow has to buy 100 of suncare for Thailand in 2025. It orders 80, of which the exporter ships
+only 70, and in January it's given notice. Run this in the project's folder:
 
-If the answer is yes, but the journal grants that territory on a later date, `may-appoint` still
-exits with 0, and its last line names the earliest such grant:
+```sh
+stet build
+cat > tmp/journal.jsonl <<'END'
+{"date":"2025-01-01","right":"TH-SUN","type":"grant","distributor":"Siam Glow","country":"TH","product_line":"suncare","make_up_days":30}
+{"date":"2025-01-01","right":"TH-SUN","type":"target","through":"2025-12-31","amount":100}
+{"date":"2025-03-01","right":"TH-SUN","type":"order","id":"PO-1","due":"2025-04-15","amount":80}
+{"date":"2025-04-01","right":"TH-SUN","type":"shipment","id":"SH-1","order":"PO-1","amount":70}
+{"date":"2026-01-10","right":"TH-SUN","type":"notice","period_through":"2025-12-31"}
+END
+tmp/main report tmp/journal.jsonl 2026-01-20
+```
+
+The 10 that were never shipped lower the target to 90, which leaves 20 to make up:
+
+```text
+TH-SUN: Siam Glow, suncare in TH
+Exclusive, with 20.00 left to make up by 2026-02-09.
+Notice was given on 2026-01-10 for the period through 2025-12-31.
+
+  Through     State  Target  Unsupplied  Lowered to  Carried in  Shipped  Returned  Shortfall  Surplus
+  2025-12-31  over   100.00       10.00       90.00        0.00    70.00      0.00      20.00     0.00
+  no target   open     0.00        0.00        0.00        0.00     0.00      0.00       0.00     0.00
+
+  Unfilled order  Due         Reported short  Overdue  Awaited
+  PO-1            2025-04-15            0.00    10.00     0.00
+```
+
+Siam Glow buys nothing more, so the territory is free once the make-up period is over:
+
+```sh
+tmp/main may-appoint tmp/journal.jsonl 2026-02-10 TH suncare
+```
+
+```text
+A second distributor may be appointed.
+TH-SUN: Siam Glow, suncare in TH
+Not exclusive. The make-up period closed on 2026-02-09, 20.00 short.
+Notice was given on 2026-01-10 for the period through 2025-12-31.
+```
+
+There's a longer example in [example/journal.jsonl](example/journal.jsonl), and its report as of
+2026-02-10 is [example/report.txt](example/report.txt).
+
+## The command
+`report JOURNAL DATE` shows whether each right is exclusive, and then its periods, its unfilled
+orders and any [concessions](#concessions).
+
+`may-appoint JOURNAL DATE COUNTRY PRODUCT_LINE` says whether a second distributor may be appointed,
+and exits with 0 for yes and 1 for no. For a territory that was never granted, it says yes with a
+warning. If the answer is yes, but the journal grants that territory on a later date, it still exits
+with 0, and its last line names the earliest such grant:
 
     But this territory is granted to Lotus from 2026-04-01, under S.
 
-## How a right is measured
-- A shipment counts toward the period that it's shipped in.
-- What's left of an order after its due date lowers the target of the period that it was due in. If
-  it's shipped later, it counts toward that same period, in place of the relief.
-- A return comes off the period that its shipment counted toward. If the goods were defective or
-  late, or both, it lowers that period's target by as much, and shows under both Returned and
-  Unsupplied. A shipment is late if its own date is after its order's due date.
-- A reschedule gives what's left of an order a new due date, which these rules then use. But **an
-  order that was already overdue is still measured by the date that it missed,** so date the entry
-  on the day that the change was agreed. The report lists such an order as due
-  `2026-03-01 (missed 2025-12-15)`, with what isn't reported short under Overdue.
-- Once any of an order is reported short, it can't be rescheduled, earlier or later, until it has
-  been overdue.
-- A surplus carries forward to the next period. A shortfall doesn't.
-- A notice for a period that ended short starts a make-up period on the next day. The notice covers
-  those days, and reaches back to the first day of the period that it's given in, whether or not
-  that has a target yet. It never takes a day that an earlier notice covers.
-- From the notice on, whatever would count on a day that it covers counts toward the missed period,
-  and any excess is its surplus. The shortfall is judged before the notice reaches back, so it may
-  leave 0.00 to make up at once. Figures for dates before the notice don't change.
-- What's left to make up is the missed period's shortfall, or what the distributor is behind overall
-  if that's less. Behind overall means the total of the targets, as they stand, of all the periods
-  that were over at the notice, less all that counts toward them: Shipped, less Returned, plus
-  Unsupplied. It's never below 0.
-- If anything is left to make up after the make-up period's last day, exclusivity ends, that much
-  short. Otherwise the right is kept. Any shortfall stays in the table and is still owed, so a later
-  notice may be given for it.
-
-## Concessions
-A concession takes effect from its own place in date order, and is refused once the right has ended.
-The report gives each target and last day as they stand on the date that's asked for.
-- A **waiver** takes an amount off a period's target for good. A **deferral** moves it to the target
-  of a later period that isn't over. The first period may be over, open or ahead, and has to be short
-  by at least that much at that moment. Neither needs a notice, or stops a make-up period.
-- An **extension** gives the running make-up period a later last day, and its notice covers the added
-  days too. It outlives a withdrawal: any later notice on that right allows the grant's number of
-  days, or runs through the extension's last day if that's later.
-- A **withdrawal** drops the running make-up period's notice at once, and the shortfall is still
-  owed. The notice keeps the days that it covers through the whole of that date, and gives up the
-  later ones. A fresh notice may be given from the next day, and reaches back no further than that.
-
-[NOTES.md](NOTES.md) has the finer points.
-
-## Six limits
-1. **An order that's due after the make-up period helps only if it's shipped by the last day.**
-   Reporting it short doesn't help, since the exporter isn't late yet. So enter the due date that
-   the contract gives the distributor, and not a later one that suits the exporter.
-2. **Goods that are shipped early count on the day that they're shipped,** even in a period before
-   the one that they're due in. If that earlier period is short anyway, nothing comes forward.
-3. **A make-up period's excess goes to the period after the missed one.** If that one is short, the
-   distributor owes it too. So after a notice in 2027 about 2025, what's bought from the start of
-   2027 to the close fills 2025 and then 2026, and only the rest comes back to 2027. That includes
-   what 2027 had already bought. To spare the distributor this, we waive the shortfall of the period
-   between, here 2026, before giving that notice.
-4. **There's no fixed list of product lines, so a typo makes a new territory.** So does a missing
-   accent or a look-alike letter. `may-appoint` then says yes with a warning, and a grant is
-   accepted with none.
-5. **A line with no id that's entered twice can count twice.** A repeated shortage, cancellation,
-   return, waiver or deferral is taken as a second one, with no warning, if the amounts allow it.
-6. **Goods that are ordered again count twice, unless they're shipped against the old order.** The
-   overdue order still lowers its period's target, and the new one counts too. So enter no new order
-   for them, and give the shipment the old one's id as its `order`.
+Both exit with 2, and give no answer, if the command line or any line of the journal is wrong.
 
 ## The journal
-Each line is a JSON object with a `date`, the id of a `right`, a `type`, and that type's fields. See
-[example/journal.jsonl](example/journal.jsonl). Entries are taken by date, so one that was forgotten
-can be added at the end. Those of one date are taken in the order of their lines.
+Each line is a JSON object with a `date`, the id of a `right`, a `type`, and that type's fields.
+Entries are taken by date, so one that was forgotten can be added at the end. Those of one date are
+taken in the order of their lines. A right's first entry has to be its grant.
 
 | `type` | Fields | What happened |
 |-|-|-|
@@ -100,6 +91,74 @@ can be added at the end. Those of one date are taken in the order of their lines
 | `deferral` | `period_through`, `to_through`, `amount` | This much of the first period's target was moved to the second's. |
 | `extension` | `last_day` | The make-up period was extended through that date. |
 | `withdrawal` | none | The notice was dropped. |
+
+## How a right is measured
+- The first period begins with the grant, and each later one on the day after the one before ends.
+- A shipment counts toward the period that it's shipped in.
+- An order is overdue once its due date has passed. What's left of it then lowers the target of the
+  period that it was due in, and shows under Unsupplied. If it's shipped later, it counts toward that
+  same period, in place of the relief.
+- A return comes off the period that its shipment counted toward. If the goods were defective or
+  late, or both, it lowers that period's target by as much, and shows under both Returned and
+  Unsupplied. A shipment is late if its own date is after its order's due date.
+- A reschedule gives what's left of an order a new due date, which these rules then use. But **an
+  order that was already overdue is still measured by the date that it missed,** so date the entry
+  on the day that the change was agreed. The report lists such an order as due
+  `2026-03-01 (missed 2025-12-15)`, with what isn't reported short under Overdue.
+- Once any of an order is reported short, it can't be rescheduled, earlier or later, until it has
+  been overdue.
+- A surplus carries forward to the next period. A shortfall doesn't.
+
+## How a right is kept or lost
+- A notice for a period that ended short starts a make-up period on the next day. The notice covers
+  those days, and reaches back to the first day of the period that it's given in, whether or not
+  that has a target yet. It never takes a day that an earlier notice covers.
+- From the notice on, whatever would count on a day that it covers counts toward the missed period,
+  and any excess is its surplus. The shortfall is judged before the notice reaches back, so it may
+  leave 0.00 to make up at once. Figures for dates before the notice don't change.
+- What's left to make up is the missed period's shortfall, or what the distributor is behind overall
+  if that's less. Behind overall means the total of the targets, as they stand, of all the periods
+  that were over at the notice, less all that counts toward them: Shipped, less Returned, plus
+  Unsupplied. It's never below 0.
+- If anything is left to make up after the make-up period's last day, exclusivity ends, that much
+  short. Otherwise the right is kept. Any shortfall stays in the table and is still owed, so a later
+  notice may be given for it.
+
+## Concessions
+The exporter can go easier on a distributor in four ways. Each takes effect from its own place in
+date order, and is refused once the right has ended. The report gives each target and last day as
+they stand on the date that's asked for.
+- A **waiver** takes an amount off a period's target for good. A **deferral** moves it to the target
+  of a later period that isn't over. The first period may be over, open or ahead, and has to be short
+  by at least that much at that moment. Neither needs a notice, or stops a make-up period.
+- An **extension** gives the running make-up period a later last day, and its notice covers the added
+  days too. It outlives a withdrawal: any later notice on that right, for whichever period, allows
+  the grant's number of days, or runs through the extension's last day if that's later.
+- A **withdrawal** drops the running make-up period's notice at once, and the shortfall is still
+  owed. The notice keeps the days that it covers through the whole of that date, and gives up the
+  later ones. A fresh notice may be given from the next day, and reaches back no further than that.
+
+[NOTES.md](NOTES.md) has the finer points of all these rules.
+
+## Six limits
+1. **An order that's due after the make-up period helps only if it's shipped by the last day.**
+   Reporting it short doesn't help, since the exporter isn't late yet. So enter the due date that
+   the contract gives the distributor, and not a later one that suits the exporter.
+2. **Goods that are shipped early count on the day that they're shipped,** even in a period before
+   the one that they're due in. If that earlier period is short anyway, nothing comes forward.
+3. **A make-up period's excess goes to the period after the missed one.** If that one is short, the
+   distributor owes it too. So after a notice in 2027 about 2025, what's bought from the start of
+   2027 to the close fills 2025 and then 2026, and only the rest comes back to 2027. That includes
+   what 2027 had already bought. To spare the distributor this, waive the shortfall of the period
+   between, here 2026, before giving that notice.
+4. **There's no fixed list of product lines, so a typo makes a new territory.** So does a missing
+   accent or a look-alike letter. `may-appoint` then says yes with a warning, and a grant is
+   accepted with none.
+5. **A line with no id that's entered twice can count twice.** A repeated shortage, cancellation,
+   return, waiver or deferral is taken as a second one, with no warning, if the amounts allow it.
+6. **Goods that are ordered again count twice, unless they're shipped against the old order.** The
+   overdue order still lowers its period's target, and the new one counts too. So enter no new order
+   for them, and give the shipment the old one's id as its `order`.
 
 ## The library
 Add this folder to a Stet project with `stet add DIR exporter/exclusivity`. Start from a new `Book`,
@@ -132,70 +191,73 @@ test "a target that's never made up opens the territory" {
 }
 ```
 
-## What's proved, and what's tested
-These rules are proved of the library, from `Book` down, for every call that returns. If an order was
-rescheduled once it was overdue, "due" and "late" go by the first date that it missed.
-- **Ending.** Exclusivity ends only after a notice for a period that was over and short, and a
-  make-up period that closed with something left to make up. It then does end, for good. A withdrawn
-  notice never ends it, and it never ends within an extension, even one whose notice was withdrawn.
-- **A target that's met.** Nobody loses a right over a period whose target is met by what counts
-  toward it: its shipments and overdue orders, less unwanted returns of goods that came on time.
-  Nor does anyone lose one if, at the close, the periods that were over at the notice have together
-  met the total of their targets.
-- **Making up.** The amount left to make up is the smaller of the missed period's shortfall and what
-  the distributor is behind overall, and waiting never adds to it. Only a surplus that none of those
-  periods has used, and that their other shortfalls don't need, can bring it below that shortfall.
-  An ended right shows the amount that it closed with. An order that's due in a make-up period makes
-  up the same amount whether it's shipped on a day that the notice covers, or never.
-- **Notices.** A notice moves just the days that it covers to the missed period. It never adds to
-  the shortfall of a period that was over when it was given. Its make-up period lasts for the grant's
-  number of days, or through the latest day that an extension has given, if that's later.
-- **Concessions.** Each is added to the right's list, and changes the targets or the last day by just
-  its terms. The targets add up to those that were set, less what was waived. When it's entered, a
-  concession moves no shipment, adds to no surplus, and adds to the shortfall of no period that's
-  over.
-- **Entries.** A new right is granted just when nobody holds its territory. Any other entry is
-  accepted just when it meets the conditions of `Right.accepts` in src/right.stet. An entry changes
-  only its own right, and a refused one changes nothing. The passing of time drops no right or entry.
-- **Shipments.** A shipment counts toward exactly one period. Only a notice moves it, whole and at
-  most once. The periods add up to all that was shipped. However early or late goods are shipped,
-  they stop counting as an unfilled order.
-- **Unsupplied orders.** An order that isn't shipped lowers a target by its whole amount from the day
-  after it's due. From then on, every shortfall is the same whether the goods were shipped on the due
-  date, late or never, or came back as defective. What's reported short or overdue can't be canceled.
-- **New due dates.** Only a reschedule changes a due date, and only its own order's. It changes no
-  shipment, and no period's figures as of its own date or an earlier one. It changes only when, and
-  in which period, what's left of the order would lower a target. If the order has been overdue, or
-  any of it is reported short, it doesn't change that either, and so changes no shortfall on any date.
-- **Returns and cancellations.** Sending back goods that came late changes no shortfall, whatever
-  the reason. Any other unwanted return takes just its amount off the period that its shipment
-  counts toward. Canceled goods just stop lowering the target of the period that they were due in.
-  Any other period changes only by the surplus that's carried into it.
-- **Surpluses.** Each period starts with exactly the surplus of the one before.
-- **Appointments.** No territory is exclusive under two rights, and an appointment is blocked just
-  when one holds it. The answer names that right, or else the last one to be granted the territory.
+## What's proved
+The proofs are about the library, from `Book` down, and hold for every call that returns. If an order
+was rescheduled once it was overdue, "due" and "late" go by the first date that it missed.
 
-Where the proofs stop:
-- **Goods that we can't supply protect a right only once they're overdue.** If they're due after the
-  make-up period, or are rescheduled to then before they're short or overdue, the right can end even
-  though they're then reported short (limit 1 above).
-- **A distributor who is behind overall can buy a period's whole target and still lose the right over
-  that period,** since the goods may count toward an earlier one. That can happen if they're shipped
+### The three rules of [SPEC.md](SPEC.md)
+1. **Exclusivity ends only after a notice and a make-up period that closes with a shortfall.**
+   - The notice was for a period that was over and short, and wasn't withdrawn.
+   - The right ends just when something is left to make up at the close, and then ends for good.
+   - It never ends within an extension, even one whose notice was withdrawn.
+   - It never ends over a period whose target is met by what counts toward it. Nor does it end if the
+     periods that were over at the notice have together met their targets by the close.
+2. **A shipment counts toward exactly one period's target.**
+   - The periods add up to all that was shipped. Time after the last target is one more period.
+   - Only a notice moves a shipment, whole and at most once.
+   - However early or late goods are shipped, they stop counting as an unfilled order.
+3. **Orders that the exporter failed to supply never count against the distributor.** The exporter
+   has failed once the due date has passed, and not before.
+   - From then on, all that's left of the order lowers a target.
+   - Every shortfall is then the same whether the goods were shipped on the due date, late or never,
+     or came back as defective.
+   - Sending back goods that came late changes no shortfall, whatever the reason.
+   - Goods that are overdue or reported short can't be canceled, and no new due date for their order
+     changes a shortfall.
+
+These rules don't protect a distributor in two cases:
+- Goods that are due after the make-up period give no relief in it, so the right can end though
+  they're reported short (limit 1). That includes goods that were rescheduled to then before they
+  were short or overdue.
+- A distributor who is behind overall can buy a period's whole target and still lose the right over
+  that period, since the goods may count toward an earlier one. That can happen if they're shipped
   early (limit 2), or on a day that a notice covers (limit 3), even a notice that's then withdrawn.
   It can also happen if they were overdue in the earlier period, though a new date was then agreed.
-- The proofs begin at `Book`. Reading the journal, putting it in date order, stopping at the date
-  that's asked for, finding a later grant, and all that the command prints or exits with are only
-  tested.
-- Whether two countries and product lines make the same territory is only tested (see limit 4). So
-  are which of them are accepted, and the reason that a refusal gives.
 
-The tests compare the library with a separate day-by-day model on random histories, which have
-concessions, new due dates, several rights, and territories that are granted again. They write such
-histories as journals with their dates out of order, and compare the book and both commands' output
-as of dates before, among and after the entries. One script runs the command on a journal of 385,000
-lines, again with 145,000 concessions added, and again with 96,000 reschedules. Another adds the
-library to a new project and runs the example above.
+### The other proved rules
+- **Appointments.** No territory is exclusive under two rights. A grant or an appointment is blocked
+  just when a right holds the territory. The answer names that right, or else the last to hold it.
+- **Surpluses.** Each period starts with exactly the surplus of the one before.
+- **Notices.** A notice moves just the days that it covers, and never adds to the shortfall of a
+  period that's over when it's given. Its make-up period is as long as is described above.
+- **Making up.** What's left to make up is the amount that's described above, and an ended right
+  shows what was left at its close. Waiting never adds to it, and no surplus is used twice for it.
+- **Orders that are due in a make-up period** make up as much whether they're shipped on a day that
+  the notice covers, or never.
+- **Returns and cancellations.** An unwanted return of goods that came on time costs just its amount,
+  in its shipment's period. A cancellation costs just the relief that its goods would have earned.
+- **New due dates.** Only a reschedule changes a due date, and only its own order's. It moves just
+  the relief for what's left of the order, and changes no shipment, and no period's figures as of its
+  own date or an earlier one.
+- **Concessions.** Each is listed, and changes the targets or the last day by just its terms. When
+  it's entered, it moves no shipment, and adds to no surplus, nor to the shortfall of a period that's
+  over. The targets always add up to those that were set, less what was waived.
+- **Entries.** An entry for a right is accepted just when it meets the conditions in
+  [src/right/entry_rules.stet](src/right/entry_rules.stet). It changes only its own right, and a
+  refused one changes nothing. The passing of time drops no right or entry.
 
-Checked at run time: that time doesn't move backward, that no target falls below 0, and that no sum
-overflows. An order or a deferral is refused before the orders' total or a target could overflow.
-That this keeps every other sum in range is only tested.
+## What's only tested
+These jobs are tested, and not proved:
+- Reading the journal, putting it in date order, and stopping at the date that's asked for.
+- Finding a later grant, and all that the command prints or exits with.
+- Deciding which countries and product lines are valid, and which make the same territory (limit 4).
+- Choosing the reason that a refusal gives.
+
+The program checks as it runs that time doesn't move backward, that no target falls below 0, and
+that no sum overflows. It refuses an order or a deferral before the orders' total or a target could
+overflow. That this keeps every other sum in range is only tested.
+
+Besides worked cases, the tests compare the library and both commands with a separate day-by-day
+model. They use random histories of several rights, with every kind of entry, which are written as
+journals with their dates out of order. The scripts in test/ run the command on a journal of 674,000
+lines, and run both of this page's examples.
