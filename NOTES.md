@@ -21,8 +21,8 @@ These are in a distributor's words.
 9. My targets always add up to those that were set, less what was waived. A deferred amount is owed
    once, in one period.
 10. A new due date changes nothing about the goods that were already shipped, and no answer for an
-    earlier date. Once any of its order is reported short, it changes no shortfall of mine, on any
-    date.
+    earlier date. Once goods of mine are reported short, no new due date for their order changes any
+    shortfall of mine, on any date.
 
 ## Other rules
 
